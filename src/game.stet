@@ -2,3 +2,49 @@
 
 // Something wrong with the description, in words for the designer.
 pub data Mistake { line: Int?, message: Text }
+
+// Scores are exact, so that rounding never decides which action is worse.
+pub type Score = Decimal(6)
+
+// A player is an index into the game's players.
+pub type Mover = chance | player(Size)
+
+// Play goes through the steps from first to last, and skips each one whose condition doesn't hold.
+pub data Game { title: Text?, players: List<Text>, steps: List<Step> }
+
+pub type Step = turn(Turn) | payoff(Payoff)
+
+pub data Turn { line: Int, name: Text, mover: Mover, condition: Condition, offers: List<Offer> }
+
+// An action that's available in a turn whenever the condition holds.
+pub data Offer { line: Int, move: Frozen<Move>, condition: Condition }
+
+// `seen_as` has what the move looks like to each of the other players who see it.
+pub data Move { turn: Text, mover: Mover, action: Text, seen_as: Map<Int, Text> }
+
+// Ends the play, with a score for each player.
+pub data Payoff { line: Int, scores: List<Score>, condition: Condition }
+
+// A condition holds if all the tests of some alternative pass.
+pub data Condition { alternatives: List<List<Test>> }
+
+// Asks whether one of these actions was taken in this turn.
+pub data Test { turn: Text, actions: List<Text>, is_negated: Bool }
+
+pub fn Condition.always() -> Condition { Condition { alternatives: [[]] } }
+
+pub fn Condition.holds(self, past: [Frozen<Move>]) -> Bool {
+  @alternatives.any(tests => tests.all(test => test.passes(past)))
+}
+
+fn Test.passes(self, past: [Frozen<Move>]) -> Bool {
+  was_taken = past.any(move => move.turn == @turn and @actions.has(move.action))
+  was_taken != @is_negated
+}
+
+pub fn Game.name_of(self, mover: Mover) -> Text {
+  match mover {
+    :chance => "chance"
+    :player(player) => @players[player]
+  }
+}

@@ -1,0 +1,214 @@
+// Reads a game file. README.md describes the format.
+import unicode
+import ./game { Condition, Game, Mistake, Move, Mover, Offer, Payoff, Score, Step, Test, Turn }
+import ./words { Line }
+
+const reserved_names: List<Text> = ["chance", "everyone", "nobody"]
+
+pub fn game(source: Str) -> Game {
+  var game = Game { title: none, players: [], steps: [] }
+
+  // Names that look the same have to be the same, however their accents were typed.
+  normalized = unicode.nfc(source)
+  for index, text in normalized.lines() { read_line(edit game, index + 1, text) }
+
+  if game.players.is_empty() {
+    fail Mistake { line: none, message: `the game needs a line such as "players Ann, Bob"` }
+  }
+
+  for step in game.steps {
+    if step is :turn(turn) and turn.offers.is_empty() {
+      fail Mistake { line: turn.line, message: "this turn has no indented actions below it" }
+    }
+  }
+
+  game
+}
+
+fn read_line(edit game: Game, number: Int, text: Str) {
+  (first_word, rest) = unicode.split_prefix_where(text, c => not c.is_space())
+  if first_word == "title" {
+    if game.title is not none {
+      fail Mistake { line: number, message: "there's already a title" }
+    }
+
+    game.title = unicode.words(rest).join(" ")
+    return
+  }
+
+  var line = Line.new(number, text)
+  if line.is_done() { return }
+
+  if first_word.is_empty() {
+    offers = read_offers(edit line, game)
+    some(:turn(turn)) = edit game.steps.last() else panic("read_offers has found the turn")
+    turn.offers.append(offers)
+  } else if line.skip("players") {
+    if not game.players.is_empty() { fail line.mistake("the players are already listed") }
+    game.players = read_players(edit line)
+  } else if game.players.is_empty() {
+    fail line.unexpected(`"title" or "players"`)
+  } else if line.skip("turn") {
+    turn = read_turn(edit line, game)
+    game.steps.push(:turn(turn))
+  } else if line.skip("score") {
+    payoff = read_payoff(edit line, game)
+    game.steps.push(:payoff(payoff))
+  } else {
+    fail line.unexpected(`"turn", "score" or an indented action`)
+  }
+
+  line.demand_end()
+}
+
+// players Ann, Bob
+fn read_players(edit line: Line) -> List<Text> {
+  players = line.names("a player's name")
+  for index, name in players {
+    if reserved_names.has(name) { fail line.mistake("a player can't be called \"{name}\"") }
+    if players[..index].has(name) { fail line.mistake("two players are called \"{name}\"") }
+  }
+
+  players
+}
+
+// turn reply: Bob if opening is bet
+fn read_turn(edit line: Line, game: Game) -> Turn {
+  name = line.name("the turn's name")
+  if find_turn(game.steps, name) is some(earlier) {
+    fail line.mistake("line {earlier.line} already has a turn called \"{name}\"")
+  }
+
+  line.demand(":")
+  who = line.name(`a player or "chance"`)
+  mover: Mover = if who == "chance" { :chance } else { :player(find_player(line, game, who)) }
+  condition = read_condition(edit line, game.steps)
+  Turn { line: line.number, name, mover, condition, offers: [] }
+}
+
+// call, fold if opening is bet: seen by Ann
+fn read_offers(edit line: Line, game: Game) -> List<Offer> {
+  some(:turn(turn)) = game.steps.last()
+    else fail line.mistake("an indented line lists actions, so it has to be under a turn")
+  actions = line.names("an action")
+  condition = read_condition(edit line, game.steps[..game.steps.size - 1])
+  if not (line.skip(":") and line.skip("seen") and line.skip("by")) {
+    fail line.unexpected(`": seen by" and who sees the action`)
+  }
+
+  witnesses = read_witnesses(edit line, game, turn.mover)
+  actions.map(action => {
+    var seen_as = Map<Int, Text>()
+    for player, disguise in witnesses { seen_as[player] = disguise else action }
+    move = Move { turn: turn.name, mover: turn.mover, action, seen_as }
+    Offer { line: line.number, move: Frozen.of(move), condition }
+  })
+}
+
+// Ann, everyone as a card
+//
+// Returns the players who see the action, apart from the mover, each with any disguise that it has.
+fn read_witnesses(edit line: Line, game: Game, mover: Mover) -> Map<Int, Text?> {
+  var listed = Map<Text, Text?>()
+  loop {
+    who = line.name(`a player, "everyone" or "nobody"`)
+    if listed.has(who) { fail line.mistake("\"{who}\" is listed twice") }
+    disguise: Text? = if line.skip("as") { line.name("what the action looks like") } else { none }
+    listed.put(who, disguise)
+    if not line.skip(",") { break }
+  }
+
+  var witnesses = Map<Int, Text?>()
+  if listed.get("everyone") is some(disguise) {
+    for player in 0..game.players.size { witnesses.put(player, disguise) }
+  }
+
+  for who, disguise in listed {
+    if who == "nobody" {
+      if listed.size > 1 or disguise is not none {
+        fail line.mistake(`"nobody" has to stand alone`)
+      }
+    } else if who != "everyone" {
+      player = find_player(line, game, who)
+      if mover == :player(player) and disguise is not none {
+        fail line.mistake("{who} takes this action, so it can't be disguised from {who}")
+      }
+
+      witnesses.put(player, disguise)
+    }
+  }
+
+  witnesses.retain((player, _) => mover != :player(player))
+  witnesses
+}
+
+// score 1, -1 if reply is fold
+fn read_payoff(edit line: Line, game: Game) -> Payoff {
+  var scores = List<Score>()
+  for word in line.names("a score") {
+    score = Score.read(word) else fail line.mistake(
+      "\"{word}\" isn't a score, which is a number within 9 trillion of 0, with up to 6 decimals"
+    )
+    scores.push(score)
+  }
+
+  if scores.size != game.players.size {
+    fail line.mistake("expected one score for each player, in the order {game.players.join(", ")}")
+  }
+
+  condition = read_condition(edit line, game.steps)
+  Payoff { line: line.number, scores, condition }
+}
+
+// if card is queen or king and reply is not fold or opening is check
+fn read_condition(edit line: Line, above: [Step]) -> Condition {
+  if not line.skip("if") { return Condition.always() }
+
+  var alternatives = List<List<Test>>(), tests = List<Test>(), turn = line.name("a turn's name")
+  loop {
+    line.demand("is")
+    is_negated = line.skip("not")
+    var actions: List<Text> = [line.name("an action")], next_alternative: Text? = none
+    while next_alternative is none and line.skip("or") {
+      // Only the word after it tells a further action from the turn that starts an alternative.
+      name = line.name("an action or a turn's name")
+      if line.is_at("is") { next_alternative = name } else { actions.push(name) }
+    }
+
+    test = Test { turn, actions, is_negated }
+    check_names(line, test, above)
+    tests.push(test)
+
+    if next_alternative is some(name) {
+      alternatives.push(replace(edit tests, []))
+      turn = name
+    } else if line.skip("and") {
+      turn = line.name("a turn's name")
+    } else {
+      alternatives.push(tests)
+      return Condition { alternatives }
+    }
+  }
+}
+
+fn check_names(line: Line, test: Test, above: [Step]) {
+  turn = find_turn(above, test.turn)
+    else fail line.mistake("there's no earlier turn called \"{test.turn}\"")
+  for action in test.actions {
+    if not turn.offers.any(offer => offer.move.action == action) {
+      fail line.mistake("the turn \"{turn.name}\" has no action called \"{action}\"")
+    }
+  }
+}
+
+fn find_turn(steps: [Step], name: Str) -> read Turn? {
+  for step in steps {
+    if step is :turn(turn) and turn.name == name { return turn }
+  }
+
+  none
+}
+
+fn find_player(line: Line, game: Game, name: Str) -> Size {
+  game.players.find(name) else fail line.mistake("there's no player called \"{name}\"")
+}

@@ -1,0 +1,90 @@
+const start = """
+  players Ann, Bob, Cy
+  turn card: chance
+    low, mid, high: seen by Ann
+  turn bid: Ann
+
+  """
+
+fn refusal(source: Str) -> Text {
+  _ = game(source) catch mistake { return "{mistake.line else 0}: {mistake.message}" }
+  "accepted"
+}
+
+fn first_bid(action_line: Str) -> Offer {
+  parsed = game(start + action_line)
+  :turn(turn) = parsed.steps[1] else panic("the second step is a turn")
+  turn.offers[0]
+}
+
+test "a file has a title, players, turns and scores" {
+  parsed = game(
+    "\u{feff}title Who's  \"bluffing\": #2\r\n# A comment\r\n\r\n{start}\tpass: seen by Bob\nscore 1.5, -2, +0"
+  )
+  expect parsed.title == `Who's "bluffing": #2`
+  expect parsed.players == ["Ann", "Bob", "Cy"]
+  expect parsed.steps.size == 3
+  expect parsed.steps[0] is :turn(turn)
+    and turn.mover == :chance
+    and turn.offers.map(offer => offer.move.action) == ["low", "mid", "high"]
+  expect parsed.steps[2]
+    == :payoff(Payoff { line: 9, scores: [1.5, -2, 0], condition: Condition.always() })
+}
+
+test "each witness sees an action as itself or in disguise" {
+  expect first_bid("  up: seen by nobody").move.seen_as.is_empty()
+  expect first_bid("  up: seen by Cy").move.seen_as == Map.of_pairs([(2, "up")])
+  expect first_bid("  up: seen by everyone").move.seen_as == Map.of_pairs([(1, "up"), (2, "up")])
+  expect first_bid("  up: seen by Cy, everyone as a bid").move.seen_as
+    == Map.of_pairs([(1, "a bid"), (2, "up")])
+}
+
+test "or lists further actions, or starts an alternative" {
+  offer = first_bid("  up if card is low or mid and card is not mid or card is high: seen by Bob")
+  expect offer.condition.alternatives == [
+    [
+      Test { turn: "card", actions: ["low", "mid"], is_negated: false },
+      Test { turn: "card", actions: ["mid"], is_negated: true },
+    ],
+    [Test { turn: "card", actions: ["high"], is_negated: false }],
+  ]
+}
+
+expect refusal("players Zoe\u{308}\nturn a: Zo\u{eb}\n  x: seen by nobody") == "accepted"
+
+test "a mistake is reported with its line" {
+  expect refusal("") == `0: the game needs a line such as "players Ann, Bob"`
+  expect refusal("turn a: chance") == `1: expected "title" or "players", but found "turn"`
+  expect refusal("title A\ntitle B") == "2: there's already a title"
+  expect refusal("players A\nplayers B") == "2: the players are already listed"
+  expect refusal("players A, A") == `1: two players are called "A"`
+  expect refusal("players chance") == `1: a player can't be called "chance"`
+  expect refusal("players A\n  x: seen by A")
+    == "2: an indented line lists actions, so it has to be under a turn"
+  expect refusal(start) == "4: this turn has no indented actions below it"
+  expect refusal(start + "up: seen by Bob")
+    == `5: expected "turn", "score" or an indented action, but found "up"`
+  expect refusal(start + "turn card: Bob") == `5: line 2 already has a turn called "card"`
+  expect refusal(start + "turn next: Di") == `5: there's no player called "Di"`
+}
+
+test "every action has to say who sees it" {
+  expect refusal(start + "  up")
+    == `5: expected ": seen by" and who sees the action, but the line ends`
+  expect refusal(start + "  up: seen by Di") == `5: there's no player called "Di"`
+  expect refusal(start + "  up: seen by Bob, Bob as x") == `5: "Bob" is listed twice`
+  expect refusal(start + "  up: seen by Bob, nobody") == `5: "nobody" has to stand alone`
+  expect refusal(start + "  up: seen by Ann as down")
+    == "5: Ann takes this action, so it can't be disguised from Ann"
+}
+
+test "conditions and scores are checked" {
+  expect refusal(start + "  up if bid is up: seen by Bob")
+    == `5: there's no earlier turn called "bid"`
+  expect refusal(start + "score 0, 0, 0 if card is ace")
+    == `5: the turn "card" has no action called "ace"`
+  expect refusal(start + "score 1, 2")
+    == "5: expected one score for each player, in the order Ann, Bob, Cy"
+  score = each("lots", "1 2", "0.0000001", "1e13")
+  expect refusal(start + "score {score}, 0, 0").starts_with("5: \"{score}\" isn't a score")
+}

@@ -1,0 +1,78 @@
+// Unfolds a game into every way that it can be played.
+import ./game { Game, Mistake, Move, Mover, Score, Turn }
+
+// The first position is the root, and each position comes before those that it leads to.
+pub data Tree { positions: List<Position>, endings: List<Ending> }
+
+// A point where a player or chance moves. `step` is its turn's index in the game's steps.
+pub data Position { step: Size, mover: Mover, past: List<Frozen<Move>>, branches: List<Branch> }
+
+// The endings that can follow a branch are side by side, from `first_ending` up to `end_ending`.
+pub data Branch { action: Text, target: Target, first_ending: Size, end_ending: Size }
+
+pub type Target = position(Size) | ending(Size)
+
+pub data Ending { step: Size, scores: List<Score> }
+
+pub fn unfold(game: Game) -> Tree {
+  var tree = Tree { positions: [], endings: [] }
+  _ = tree.grow(game, 0, [])
+  if tree.positions.is_empty() {
+    fail Mistake { line: none, message: "the game ends before anyone has a turn" }
+  }
+
+  tree
+}
+
+// Adds all that can follow `past`, from the first step that applies, and returns where it starts.
+fn Tree.grow(edit self, game: Game, first_step: Int, past: [Frozen<Move>]) -> Target {
+  for step in first_step..game.steps.size {
+    match game.steps[step] {
+      :payoff(payoff) => if payoff.condition.holds(past) {
+        @endings.push(Ending { step, scores: payoff.scores })
+        return :ending(@endings.size - 1)
+      }
+      :turn(turn) => if turn.condition.holds(past) {
+        position = @positions.size
+        @positions.push(Position { step, mover: turn.mover, past, branches: [] })
+        for move in available_moves(turn, past) {
+          first_ending = @endings.size
+          target = @grow(game, step + 1, past + [move])
+          branch = Branch { action: move.action, target, first_ending, end_ending: @endings.size }
+          @positions[position].branches.push(branch)
+        }
+
+        return :position(position)
+      }
+    }
+  }
+
+  fail Mistake { line: none, message: "no score applies {describe(past)}" }
+}
+
+fn available_moves(turn: Turn, past: [Frozen<Move>]) -> List<Frozen<Move>> {
+  var moves = List<Frozen<Move>>(), actions = Set<Text>()
+  for offer in turn.offers {
+    if not offer.condition.holds(past) { continue }
+    if actions.has(offer.move.action) {
+      message = "\"{offer.move.action}\" is offered twice {describe(past)}"
+      fail Mistake { line: offer.line, message }
+    }
+
+    actions.add(offer.move.action)
+    moves.push(offer.move)
+  }
+
+  if moves.is_empty() {
+    fail Mistake { line: turn.line, message: "this turn offers no action {describe(past)}" }
+  }
+
+  moves
+}
+
+// Says where in the game these moves lead, in words that the designer can paste into a condition.
+pub fn describe(past: [Frozen<Move>]) -> Text {
+  if past.is_empty() { return "at the start" }
+  tests = past.map(move => "{move.turn} is {move.action}")
+  "when {tests.join(" and ")}"
+}

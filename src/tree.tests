@@ -1,0 +1,66 @@
+import ./model
+import ./parse
+
+// Lists each way to play from `target`, as in "bet call: 2 -2".
+fn plays_from(tree: Tree, target: Target, path: Str) -> List<Text> {
+  match target {
+    :ending(ending) => {
+      scores = tree.endings[ending].scores.map(score => score.text().without_trailing_zeros())
+      ["{path.trim()}: {scores.join(" ")}"]
+    }
+    :position(position) => tree.positions[position].branches.flat_map(branch => {
+      plays = plays_from(tree, branch.target, "{path} {branch.action}")
+      expect plays.size == branch.end_ending - branch.first_ending
+      plays
+    })
+  }
+}
+
+fn plays(source: Str) -> List<Text> { plays_from(unfold(parse.game(source)), :position(0), "") }
+
+test "conditions skip turns and actions, and the first score that applies ends the play" {
+  expect plays("""
+    players Ann, Bob
+    turn opening: Ann
+      fold, check, bet: seen by Bob
+    score -1, 1 if opening is fold
+    turn reply: Bob if opening is bet
+      call: seen by Ann
+    turn last: Ann
+      show: seen by Bob
+      muck if reply is not call: seen by Bob
+    score 2, -2 if reply is call or last is muck
+    score 0.5, 0
+    """)
+    == ["fold: -1 1", "check show: 0.5 0", "check muck: 2 -2", "bet call show: 2 -2"]
+}
+
+test "a game that can't be played through is refused" {
+  start = "players Ann\nturn card: chance\n  low, high: seen by Ann\n"
+  expect plays(start + "score 1 if card is low") fails Mistake {
+    line: none,
+    message: "no score applies when card is high",
+  }
+
+  expect plays(start + "turn bid: Ann\n  up if card is high: seen by Ann\nscore 1") fails Mistake {
+    line: 4,
+    message: "this turn offers no action when card is low",
+  }
+
+  expect plays(start + "  low: seen by nobody\nscore 1") fails Mistake {
+    line: 4,
+    message: `"low" is offered twice at the start`,
+  }
+
+  expect plays("players Ann\nscore 1") fails Mistake {
+    line: none,
+    message: "the game ends before anyone has a turn",
+  }
+}
+
+test "the tree has exactly the model's plays and scores" (seed: Int) {
+  sample = model.sample(seed, is_regular: false)
+  expect plays(sample.source()) == sample.plays.map(play => {
+    "{play.actions.join(" ")}: {play.scores.map(score => "{score}").join(" ")}"
+  })
+}

@@ -31,6 +31,13 @@ pub data Condition { alternatives: List<List<Test>> }
 // Asks whether one of these actions was taken in this turn.
 pub data Test { turn: Text, actions: List<Text>, is_negated: Bool }
 
+pub fn Step.line(self) -> Int {
+  match self {
+    :turn(turn) => turn.line
+    :payoff(payoff) => payoff.line
+  }
+}
+
 pub fn Condition.always() -> Condition { Condition { alternatives: [[]] } }
 
 pub fn Condition.holds(self, past: [Frozen<Move>]) -> Bool {

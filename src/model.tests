@@ -100,3 +100,48 @@ pub fn Sample.source(self) -> Text {
 
   source
 }
+
+fn Sample.plays_through(self, path: [Text]) -> List<Play> {
+  @plays.filter(play => play.actions.first_items(path.size) == path)
+}
+
+// The player who chooses at this position, or none for chance.
+pub fn Sample.chooser(self, path: [Text]) -> Int? {
+  @turns[@plays_through(path)[0].turns[path.size]].mover
+}
+
+pub fn Sample.actions_at(self, path: [Text]) -> Set<Text> {
+  Set.of(@plays_through(path).map(play => play.actions[path.size]))
+}
+
+// The chooser and all that they have seen, as text. It's none where chance moves.
+pub fn Sample.knowledge(self, path: [Text]) -> Text? {
+  player = try @chooser(path)
+  play = @plays_through(path)[0]
+  var knowledge = "{player} saw"
+  for at, name in path {
+    turn = @turns[play.turns[at]]
+    action = turn.actions.first_where(action => action.name == name) else panic("it was played")
+    visibility = if turn.mover == player { Visibility.plain } else { action.visibility[player] }
+    match visibility {
+      :hidden => {}
+      :plain => knowledge.add(" {turn.mover else -1}:{name}")
+      :disguised => knowledge.add(" {turn.mover else -1}:a")
+    }
+  }
+
+  knowledge
+}
+
+// Every position, grouped by what its chooser knows.
+pub fn Sample.look_alikes(self) -> Map<Text, List<List<Text>>> {
+  var groups = Map<Text, List<List<Text>>>()
+  for play in @plays {
+    for size in 0..play.actions.size {
+      path = copy play.actions[..size]
+      if @knowledge(path) is some(known) { groups.get_or_insert(known, []).push_unique(path) }
+    }
+  }
+
+  groups
+}

@@ -14,6 +14,10 @@ pub type Target = position(Size) | ending(Size)
 
 pub data Ending { step: Size, scores: List<Score> }
 
+pub fn Position.offers(self, action: Str) -> Bool {
+  @branches.any(branch => branch.action == action)
+}
+
 pub fn unfold(game: Game) -> Tree {
   var tree = Tree { positions: [], endings: [] }
   _ = tree.grow(game, 0, [])

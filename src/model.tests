@@ -20,8 +20,20 @@ pub fn sample(seed: Int, is_regular: Bool = true, max_turns: Int = 5) -> Sample 
   var rng = random.new(seed), turns = List<SampleTurn>()
   player_count = 1 + rng.below(3)
   usual_counts = List.filled_by(player_count, _ => 2 + rng.below(4) / 3)
-  for index in 0..1 + rng.below(max_turns) {
-    mover: Int? = if rng.chance(0.25) { none } else { rng.below(player_count) }
+  for index in 0..max_turns - rng.below(3) {
+    var mover: Int? = if rng.chance(0.25) { none } else { rng.below(player_count) }
+    var only_after: (Int, Text)? = none
+    if index > 0 and rng.chance(0.5) {
+      // A twin of the last turn, for another earlier action, makes enclosures that span turns.
+      var earlier = rng.below(index)
+      if turns[index - 1].only_after is some((last_earlier, _)) and rng.chance(0.7) {
+        earlier = last_earlier
+        mover = turns[index - 1].mover
+      }
+
+      only_after = (earlier, turns[earlier].actions[rng.below(turns[earlier].actions.size)].name)
+    }
+
     count = if is_regular and mover is some(who) { usual_counts[who] } else { 1 + rng.below(3) }
     var actions = List<SampleAction>(), visibility = List<Visibility>()
     for name in action_names[..count] {
@@ -33,12 +45,6 @@ pub fn sample(seed: Int, is_regular: Bool = true, max_turns: Int = 5) -> Sample 
     }
 
     if rng.chance(0.5) { actions.reverse() }
-    var only_after: (Int, Text)? = none
-    if index > 0 and rng.chance(0.5) {
-      earlier = rng.below(index)
-      only_after = (earlier, turns[earlier].actions[rng.below(turns[earlier].actions.size)].name)
-    }
-
     turns.push(SampleTurn { mover, only_after, actions })
   }
 

@@ -151,3 +151,20 @@ pub fn Sample.look_alikes(self) -> Map<Text, List<List<Text>>> {
 
   groups
 }
+
+// Whether every play after `action` scores less for the chooser than every play after
+// `alternative`, from each position that looks like this one.
+pub fn Sample.loses_to(self, path: [Text], action: Text, alternative: Text) -> Bool {
+  player = @chooser(path) else return false
+  known = @knowledge(path) else return false
+  @look_alikes()[known].all(position => {
+    @plays_through(position + [action]).all(play => {
+      @plays_through(position + [alternative])
+        .all(other => play.scores[player] < other.scores[player])
+    })
+  })
+}
+
+pub fn Sample.is_dimmed(self, path: [Text], action: Text) -> Bool {
+  @actions_at(path).any(alternative => @loses_to(path, action, alternative))
+}

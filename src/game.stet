@@ -55,3 +55,8 @@ pub fn Game.name_of(self, mover: Mover) -> Text {
     :player(player) => @players[player]
   }
 }
+
+pub fn Game.turn_at(self, step: Size) -> read Turn {
+  :turn(turn) = @steps[step] else panic("a position's step is a turn")
+  turn
+}

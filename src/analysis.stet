@@ -1,0 +1,33 @@
+// All that's known about a game, apart from where it goes on the page.
+import ./dominance { Verdict }
+import ./enclosures { Enclosure }
+import ./game { Game }
+import ./parse
+import ./tree { Tree, unfold }
+
+pub data Analysis {
+  game: Game,
+  tree: Tree,
+  enclosures: List<Enclosure>,
+  verdicts: List<List<Verdict>>,  // for each enclosure
+  enclosure_of: Map<Int, Size>,   // for each position where a player chooses
+}
+
+pub fn Analysis.new(source: Str) -> Analysis {
+  game = parse.game(source)
+  tree = unfold(game)
+  found = enclosures.find(game, tree.positions)
+  verdicts = found.map(enclosure => dominance.verdicts(tree, enclosure))
+  var enclosure_of = Map<Int, Size>()
+  for index, enclosure in found {
+    for member in enclosure.members { enclosure_of[member] = index }
+  }
+
+  Analysis { game, tree, enclosures: found, verdicts, enclosure_of }
+}
+
+// The alternative that this action always loses to, if it's dimmed.
+pub fn Analysis.better_than(self, position: Size, action: Str) -> Text? {
+  enclosure = try @enclosure_of.get(position)
+  @verdicts[enclosure].first_where(verdict => verdict.action == action)?.alternative
+}

@@ -1,0 +1,110 @@
+// Gives each position, ending and column its place on the page, in pixels from the tree's corner.
+import ./analysis { Analysis }
+import ./grid { Grid }
+import ./tree { Target, Tree }
+import ./typography { Font }
+
+pub const row_height = 36
+
+// The room that's kept clear around each position's center.
+pub const clearance = 14
+
+const label_padding = 8
+
+pub data Point { x: Int, y: Int }
+
+// From left to right, a column has its positions, the curves of their branches, and the labels.
+pub data Column { x: Int, fan_start: Int, fan_end: Int, label_end: Int }
+
+pub data Layout {
+  grid: Grid,
+  heights: Heights,
+  columns: Map<Int, Column>,  // for each step that has positions
+  width: Int,
+}
+
+pub data Heights { positions: List<Int>, endings: List<Int>, total: Int }
+
+pub fn Layout.new(analysis: Analysis) -> Layout {
+  grid = Grid.new(analysis.tree)
+  heights = Heights.new(analysis.tree, grid)
+  var columns = Map<Int, Column>(), left = 0
+  for step, positions in grid.columns {
+    if positions.is_empty() { continue }
+    x = left + clearance
+    fan_start = x + clearance
+    fan_end = fan_start + fan_width(analysis.tree, heights, positions)
+    label_end =
+      max(fan_end + label_width(analysis, positions), left + heading_width(analysis, step))
+    columns[step] = Column { x, fan_start, fan_end, label_end }
+    left = label_end + label_padding
+  }
+
+  Layout { grid, heights, columns, width: left }
+}
+
+pub fn Layout.center(self, position: Size) -> Point {
+  Point { x: @columns[@grid.cells[position].column].x, y: @heights.positions[position] }
+}
+
+// Endings are evenly spaced, and a position is halfway between its first and last branches.
+fn Heights.new(tree: Tree, grid: Grid) -> Heights {
+  var heights = Heights {
+    positions: List.filled(tree.positions.size, 0),
+    endings: List.filled(tree.endings.size, 0),
+    total: 0,
+  }
+
+  for ending in grid.rows {
+    heights.endings[ending] = heights.total + row_height / 2
+    heights.total += row_height
+  }
+
+  for index, position in reverse tree.positions {
+    top = heights.of(position.branches[0].target)
+    bottom = heights.of(position.branches[position.branches.size - 1].target)
+    heights.positions[index] = (top + bottom) / 2
+  }
+
+  heights
+}
+
+pub fn Heights.of(self, target: Target) -> Int {
+  match target {
+    :position(position) => @positions[position]
+    :ending(ending) => @endings[ending]
+  }
+}
+
+// Branches that climb further get more room to curve in.
+fn fan_width(tree: Tree, heights: Heights, positions: [Size]) -> Int {
+  var climb = 0
+  for position in positions {
+    top = heights.of(tree.positions[position].branches[0].target)
+    climb = max(climb, heights.positions[position] - top)
+  }
+
+  24 + 3 * climb.isqrt()
+}
+
+fn label_width(analysis: Analysis, positions: [Size]) -> Int {
+  var width = 0
+  for position in positions {
+    for branch in analysis.tree.positions[position].branches {
+      width = max(width, Font.body.width(branch.action))
+      if analysis.better_than(position, branch.action) is some(alternative) {
+        width = max(width, Font.note.width(dimming_note(alternative)))
+      }
+    }
+  }
+
+  width + label_padding
+}
+
+fn heading_width(analysis: Analysis, step: Size) -> Int {
+  turn = analysis.game.turn_at(step)
+  width = max(Font.heading.width(analysis.game.name_of(turn.mover)), Font.note.width(turn.name))
+  width + label_padding
+}
+
+pub fn dimming_note(alternative: Str) -> Text { "worse than {alternative}" }

@@ -1,0 +1,48 @@
+// Sizes of text. An SVG can't measure its own text, so widths are generous estimates for Helvetica.
+import unicode
+import ./game { Score }
+
+pub table Font | size: Int {
+  title        | 22
+  heading      | 14
+  body         | 13
+  note         | 11
+}
+
+pub fn Font.width(self, text: Str) -> Int {
+  var hundredths = 0
+  for c in text.chars { hundredths += hundredths_of_em(c) }
+  (hundredths * @size).ceil_div(100)
+}
+
+fn hundredths_of_em(c: Char) -> Int {
+  match c {
+    ' ' | 'i' | 'j' | 'l' | 'I' | '.' | ',' | ':' | ';' | '\'' => 33
+    'f' | 'r' | 't' | '-' | '(' | ')' | '!' => 42
+    'm' | 'w' | 'M' | 'W' | '@' | '%' => 100
+    'A'..='Z' | '&' => 78
+    '!'..='~' | '−' => 62
+    else => 85 * unicode.char_width(c)
+  }
+}
+
+// Writes scores with their signs and the same number of decimals, so that their digits line up.
+pub fn aligned_scores(scores: [Score]) -> List<Text> {
+  decimals = scores.map(score => digits_of(score).1.size).max() else return []
+  scores.map(score => {
+    sign = if score > 0 { "+" } else if score < 0 { "−" } else { "" }
+    (whole, fraction) = digits_of(score)
+    if decimals == 0 { "{sign}{whole}" } else { "{sign}{whole}.{fraction.pad_end(decimals, '0')}" }
+  })
+}
+
+// The digits before the point, and those after it without their trailing zeros.
+fn digits_of(score: Score) -> (Text, Text) {
+  text = score.text().without_trailing_zeros()
+  (whole, fraction) = text.trim_prefix("-").cut('.')
+  (whole, fraction else "")
+}
+
+expect aligned_scores([10, -2, 0]) == ["+10", "−2", "0"]
+expect aligned_scores([10, -0.25, 0, 1.5]) == ["+10.00", "−0.25", "0.00", "+1.50"]
+expect Font.body.width("ill") < Font.body.width("bet") < Font.body.width("賭ける")

@@ -1,0 +1,148 @@
+// Draws an analyzed game as SVG.
+import markup
+import ./analysis { Analysis }
+import ./layout { Layout, clearance, dimming_note, row_height }
+import ./palette
+import ./tree { Branch }
+import ./typography { Font, aligned_scores }
+
+const margin = 28
+const title_height = 44
+const heading_height = 44
+const score_padding = 14
+const marker_radius = 9
+
+// A part of the picture, and how far right and down it reaches.
+data Part { svg: Html, right: Int, bottom: Int }
+
+pub fn draw(analysis: Analysis) -> Text {
+  layout = Layout.new(analysis)
+  title = analysis.game.title else ""
+  scores = score_table(analysis, layout)
+  top = margin + heading_height + if title.is_empty() { 0 } else { title_height }
+  width = 2 * margin + max(scores.right, Font.title.width(title))
+  height = top + scores.bottom + margin
+  svg: Html = """
+    <svg xmlns="http://www.w3.org/2000/svg" width="{width}" height="{height}" viewBox="0 0 {width} {height}" font-family="Helvetica, Arial, sans-serif" font-size="{Font.body.size}" fill="{palette.ink}">
+    <rect width="{width}" height="{height}" fill="white"/>
+    <text class="title" x="{margin}" y="{margin + 18}" font-size="{Font.title.size}">{title}</text>
+    <g transform="translate({margin} {top})">
+    {scores.svg}{headings(analysis, layout)}{branches(analysis, layout)}{markers(analysis, layout)}</g>
+    </svg>
+
+    """
+  svg.xml()
+}
+
+// Has a column for each player, and stripes that lead the eye from each ending to its row.
+fn score_table(analysis: Analysis, layout: Layout) -> Part {
+  var svg: Html = "", right = layout.width
+  for player, name in analysis.game.players {
+    scores = aligned_scores(analysis.tree.endings.map(ending => ending.scores[player]))
+    var width = Font.heading.width(name)
+    for score in scores { width = max(width, Font.body.width(score)) }
+    right += score_padding + max(width, Font.note.width("score"))
+    svg.add(
+      "<g text-anchor=\"end\">{heading(right, name, "score", palette.color(:player(player)))}"
+    )
+    for ending, score in scores {
+      svg.add(
+        "<text class=\"score\" x=\"{right}\" y=\"{layout.heights.endings[ending] + 4}\">{score}</text>\n"
+      )
+    }
+
+    svg.add("</g>\n")
+  }
+
+  right += score_padding
+  var stripes: Html = ""
+  for row in 0..layout.grid.rows.size by 2 {
+    top = layout.heights.endings[layout.grid.rows[row]] - row_height / 2
+    stripes.add(
+      "<rect x=\"{layout.width}\" y=\"{top}\" width=\"{right - layout.width}\" height=\"{row_height}\"/>\n"
+    )
+  }
+
+  Part {
+    svg: "<g fill=\"{palette.stripe}\">\n{stripes}</g>\n{svg}",
+    right,
+    bottom: layout.heights.total,
+  }
+}
+
+fn headings(analysis: Analysis, layout: Layout) -> Html {
+  var svg: Html = ""
+  for step, column in layout.columns {
+    turn = analysis.game.turn_at(step)
+    name = analysis.game.name_of(turn.mover)
+    svg.add(heading(column.x - clearance, name, turn.name, palette.color(turn.mover)))
+  }
+
+  svg
+}
+
+fn heading(x: Int, name: Str, caption: Str, color: Str) -> Html {
+  """
+    <text x="{x}" y="-28" font-size="{Font.heading.size}" font-weight="bold" fill="{color}">{name}</text>
+    <text x="{x}" y="-13" font-size="{Font.note.size}" fill="{palette.muted}">{caption}</text>
+
+    """
+}
+
+fn branches(analysis: Analysis, layout: Layout) -> Html {
+  // Dimmed branches go underneath, since the branches of a position start along the same line.
+  var dimmed: Html = "", others: Html = ""
+  for index, position in analysis.tree.positions {
+    column = layout.columns[position.step]
+    for branch in position.branches {
+      x = column.fan_end
+      y = layout.heights.of(branch.target)
+      if analysis.better_than(index, branch.action) is some(alternative) {
+        dimmed.add("""
+          <g class="dimmed branch" fill="{palette.dimmed_text}">{branch_line(layout, index, branch, palette.dimmed_line)}
+          <text x="{x}" y="{y - 5}">{branch.action}</text>
+          <text x="{x}" y="{y + 12}" font-size="{Font.note.size}" font-style="italic">{dimming_note(alternative)}</text></g>
+
+          """)
+      } else {
+        others.add("""
+          <g class="branch">{branch_line(layout, index, branch, palette.color(position.mover))}
+          <text x="{x}" y="{y - 5}">{branch.action}</text></g>
+
+          """)
+      }
+    }
+  }
+
+  "{dimmed}{others}"
+}
+
+// Runs from a position to the next one, or all the way to the scores.
+fn branch_line(layout: Layout, position: Size, branch: Branch, color: Str) -> Html {
+  start = layout.center(position)
+  column = layout.columns[layout.grid.cells[position].column]
+  middle = (column.fan_start + column.fan_end) / 2
+  y = layout.heights.of(branch.target)
+  end = match branch.target {
+    :position(next) => layout.center(next).x
+    :ending(_) => layout.width
+  }
+
+  path = "M {start.x} {start.y} H {column.fan_start} C {middle} {start.y} {middle} {y} {column.fan_end} {y} H {end}"
+  "<path d=\"{path}\" fill=\"none\" stroke=\"{color}\" stroke-width=\"1.6\"/>"
+}
+
+fn markers(analysis: Analysis, layout: Layout) -> Html {
+  var svg: Html = ""
+  for index, position in analysis.tree.positions {
+    center = layout.center(index)
+    color = palette.color(position.mover)
+    fill = if position.mover is :chance { "white" } else { color }
+    svg.add("""
+      <circle class="position" cx="{center.x}" cy="{center.y}" r="{marker_radius}" fill="{fill}" stroke="{color}" stroke-width="1.6"/>
+
+      """)
+  }
+
+  svg
+}

@@ -1,0 +1,42 @@
+import ./analysis { Analysis }
+
+fn plan(source: Str) -> Plan {
+  analysis = Analysis.new(source)
+  Plan.new(Grid.new(analysis.tree), analysis.enclosures)
+}
+
+fn bobs_routes(openings: Str) -> List<Route> {
+  routes = plan("""
+    players Ann, Bob
+    turn card: chance
+      low, high: seen by Ann
+    turn opening: Ann
+      {openings}: seen by Bob
+    turn reply: Bob
+      call, fold: seen by Ann
+    score 0, 0
+    """).routes
+  routes.filter(route => route.stops.size > 1)
+}
+
+test "neighbors are joined directly" {
+  expect bobs_routes("bet") == [Route { stops: [2, 4], links: [:direct], lanes: Map() }]
+}
+
+test "interleaved enclosures take lanes on alternate sides" {
+  routes = bobs_routes("check, bet, shove")
+  expect routes.all(route => route.links == [:detour])
+  expect routes.map(route => route.lanes[2]) == [
+    Lane { side: :left, depth: 0 },
+    Lane { side: :right, depth: 0 },
+    Lane { side: :left, depth: 1 },
+  ]
+}
+
+const ambush: [u8] = embed "../examples/ambush.game"
+
+test "an enclosure changes columns where its positions' plays part" {
+  planned = plan(ambush.utf8_lossy())
+  expect planned.routes[0].links == [:bridge(Bridge { row: 3, track: 0 }), :direct]
+  expect planned.tracks == [0, 0, 0, 1, 0, 0, 0, 0]
+}

@@ -1,7 +1,7 @@
 title Ambush: who moved first?
 players Ann, Bob
 
-# Nobody knows who gets there first, so each enclosure spans two turns.
+# Nobody knows who gets there first, so Ann's enclosure spans two turns.
 turn first: chance
   Ann, Bob: seen by nobody
 
@@ -17,5 +17,5 @@ turn Ann late: Ann if first is Bob
 score 3, -3 if Ann early is bluff and Bob moves is wait
 score 1.5, -1.5 if Ann late is bluff and Bob moves is wait
 score -2, 2 if Ann early is bluff or Ann late is bluff
-score -0.5, 0.5 if Bob moves is charge
+score 1, -1 if Bob moves is charge
 score 0, 0

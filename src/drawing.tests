@@ -74,3 +74,47 @@ pub fn read_svg(svg: Str) -> Drawing {
   expect drawing.positions.size + drawing.plays.size == branches.size + 1
   drawing
 }
+
+// Each enclosure's outline as a polygon, with its arcs cut straight.
+pub fn Drawing.outlines(self) -> List<List<Spot>> {
+  @with_class("enclosure").map(tag => {
+    words = tag.get("d").words().list()
+    expect words.last() == "Z" and words.count(word => word == "M") == 1
+    var polygon = List<Spot>()
+    for at in 1..words.size {
+      if words[at] is "L" | "A" | "Z" {
+        polygon.push(Spot { x: to_number(words[at - 2]), y: to_number(words[at - 1]) })
+      }
+    }
+
+    polygon
+  })
+}
+
+// Counts how often the polygon crosses a ray that goes right from the spot.
+pub fn is_inside(polygon: [Spot], spot: Spot) -> Bool {
+  var crossings = 0
+  for at, from in polygon {
+    to = polygon[(at + 1) % polygon.size]
+    if (from.y > spot.y) == (to.y > spot.y) { continue }
+    x = F64(from.x) + F64(to.x - from.x) * F64(spot.y - from.y) / F64(to.y - from.y)
+    if x > F64(spot.x) { crossings += 1 }
+  }
+
+  crossings % 2 == 1
+}
+
+// The distance from the spot to the nearest point of the polygon's edge.
+pub fn distance_to_edge(polygon: [Spot], spot: Spot) -> F64 {
+  var nearest = F64.infinity()
+  for at, from in polygon {
+    to = polygon[(at + 1) % polygon.size]
+    if to == from { continue }
+    (dx, dy) = (F64(to.x - from.x), F64(to.y - from.y))
+    (px, py) = (F64(spot.x - from.x), F64(spot.y - from.y))
+    along = ((px * dx + py * dy) / (dx * dx + dy * dy)).clamp(0.0, 1.0)
+    nearest = min(nearest, ((px - along * dx).powi(2) + (py - along * dy).powi(2)).sqrt())
+  }
+
+  nearest
+}

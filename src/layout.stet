@@ -1,6 +1,7 @@
 // Gives each position, ending and column its place on the page, in pixels from the tree's corner.
 import ./analysis { Analysis }
 import ./grid { Grid }
+import ./routes { Bridge, Lane, Plan }
 import ./tree { Target, Tree }
 import ./typography { Font }
 
@@ -9,15 +10,25 @@ pub const row_height = 36
 // The room that's kept clear around each position's center.
 pub const clearance = 14
 
+// Lanes and bridges are this thick, with this gap between them.
+const strip_width = 8
+const strip_gap = 8
+const strip_pitch = strip_width + strip_gap
+
 const label_padding = 8
 
 pub data Point { x: Int, y: Int }
 
-// From left to right, a column has its positions, the curves of their branches, and the labels.
+// Where something starts and ends, either across the page or down it.
+pub data Extent { low: Int, high: Int }
+
+// From left to right, a column has lanes, its positions, more lanes, the curves of their branches,
+// and the labels.
 pub data Column { x: Int, fan_start: Int, fan_end: Int, label_end: Int }
 
 pub data Layout {
   grid: Grid,
+  plan: Plan,
   heights: Heights,
   columns: Map<Int, Column>,  // for each step that has positions
   width: Int,
@@ -27,37 +38,54 @@ pub data Heights { positions: List<Int>, endings: List<Int>, total: Int }
 
 pub fn Layout.new(analysis: Analysis) -> Layout {
   grid = Grid.new(analysis.tree)
-  heights = Heights.new(analysis.tree, grid)
+  plan = Plan.new(grid, analysis.enclosures)
+  heights = Heights.new(analysis.tree, grid, plan)
   var columns = Map<Int, Column>(), left = 0
   for step, positions in grid.columns {
     if positions.is_empty() { continue }
-    x = left + clearance
-    fan_start = x + clearance
+    x = left + plan.lane_count(step, :left) * strip_pitch + clearance
+    fan_start = x + clearance + plan.lane_count(step, :right) * strip_pitch
     fan_end = fan_start + fan_width(analysis.tree, heights, positions)
     label_end =
-      max(fan_end + label_width(analysis, positions), left + heading_width(analysis, step))
+      max(fan_end + label_width(analysis, positions), x - clearance + heading_width(analysis, step))
     columns[step] = Column { x, fan_start, fan_end, label_end }
     left = label_end + label_padding
   }
 
-  Layout { grid, heights, columns, width: left }
+  Layout { grid, plan, heights, columns, width: left }
 }
 
 pub fn Layout.center(self, position: Size) -> Point {
   Point { x: @columns[@grid.cells[position].column].x, y: @heights.positions[position] }
 }
 
-// Endings are evenly spaced, and a position is halfway between its first and last branches.
-fn Heights.new(tree: Tree, grid: Grid) -> Heights {
+pub fn Layout.lane_extent(self, column: Size, lane: Lane) -> Extent {
+  x = @columns[column].x
+  outer = clearance + (lane.depth + 1) * strip_pitch
+  match lane.side {
+    :left => Extent { low: x - outer, high: x - outer + strip_width }
+    :right => Extent { low: x + outer - strip_width, high: x + outer }
+  }
+}
+
+pub fn Layout.bridge_extent(self, bridge: Bridge) -> Extent {
+  row_bottom = @heights.endings[@grid.rows[bridge.row]] + row_height / 2
+  low = row_bottom + bridge.track * strip_pitch + strip_gap / 2
+  Extent { low, high: low + strip_width }
+}
+
+// Endings are evenly spaced, apart from the room for bridges. A position is halfway between its
+// first and last branches.
+fn Heights.new(tree: Tree, grid: Grid, plan: Plan) -> Heights {
   var heights = Heights {
     positions: List.filled(tree.positions.size, 0),
     endings: List.filled(tree.endings.size, 0),
     total: 0,
   }
 
-  for ending in grid.rows {
+  for row, ending in grid.rows {
     heights.endings[ending] = heights.total + row_height / 2
-    heights.total += row_height
+    heights.total += row_height + plan.tracks[row] * strip_pitch
   }
 
   for index, position in reverse tree.positions {

@@ -2,6 +2,7 @@
 import markup
 import ./analysis { Analysis }
 import ./layout { Layout, clearance, dimming_note, row_height }
+import ./outline
 import ./palette
 import ./tree { Branch }
 import ./typography { Font, aligned_scores }
@@ -27,7 +28,7 @@ pub fn draw(analysis: Analysis) -> Text {
     <rect width="{width}" height="{height}" fill="white"/>
     <text class="title" x="{margin}" y="{margin + 18}" font-size="{Font.title.size}">{title}</text>
     <g transform="translate({margin} {top})">
-    {scores.svg}{headings(analysis, layout)}{branches(analysis, layout)}{markers(analysis, layout)}</g>
+    {scores.svg}{headings(analysis, layout)}{outlines(analysis, layout)}{branches(analysis, layout)}{markers(analysis, layout)}</g>
     </svg>
 
     """
@@ -87,6 +88,24 @@ fn heading(x: Int, name: Str, caption: Str, color: Str) -> Html {
     <text x="{x}" y="-13" font-size="{Font.note.size}" fill="{palette.muted}">{caption}</text>
 
     """
+}
+
+// Where two enclosures cross, a white edge and a different shade show one passing over the other.
+fn outlines(analysis: Analysis, layout: Layout) -> Html {
+  var svg: Html = ""
+  for index, route in layout.plan.routes {
+    if route.stops.size == 1 { continue }
+    player = analysis.enclosures[index].view.player
+    path = outline.path(layout, route)
+    fill = palette.tint(player, route.lanes.values().map(lane => lane.depth).max() else 0)
+    svg.add("""
+      <path d="{path}" fill="none" stroke="white" stroke-width="6"/>
+      <path class="enclosure" d="{path}" fill="{fill}" stroke="{palette.color(:player(player))}" stroke-width="1.2" stroke-dasharray="4 3"/>
+
+      """)
+  }
+
+  svg
 }
 
 fn branches(analysis: Analysis, layout: Layout) -> Html {

@@ -1,4 +1,4 @@
-import ./drawing { Drawing, read_svg }
+import ./drawing { Drawing, distance_to_edge, is_inside, read_svg }
 import ./model
 
 fn drawn(source: Str) -> Drawing { read_svg(draw(Analysis.new(source))) }
@@ -27,4 +27,38 @@ test "names can't break the markup" {
   )
   expect svg.contains("&lt;a&gt;&amp;\u{fffd}")
   expect not svg.contains(each("<a>", "<b>", "<c>", "<d>"))
+}
+
+// Lists the paths of the positions inside each outline, and expects no outline to touch a marker.
+fn enclosed(picture: Drawing) -> List<List<List<Text>>> {
+  groups = picture.outlines().map(polygon => {
+    for _, spot in picture.positions { expect distance_to_edge(polygon, spot) > F64(marker_radius) }
+    picture.positions.keys().filter(path => is_inside(polygon, picture.positions[path])).sorted()
+  })
+
+  groups.sorted()
+}
+
+test "each outline surrounds exactly one of the model's groups of look-alikes" (seed: Int) {
+  sample = model.sample(seed)
+  groups = sample.look_alikes().values().filter(group => group.size > 1)
+  expect enclosed(drawn(sample.source())) == groups.map(group => group.sorted()).sorted()
+}
+
+test "enclosures that each span two turns, in opposite orders, are both drawn" {
+  picture = drawn("""
+    players Ann, Bob
+    turn first: chance
+      ann, bob: seen by nobody
+    turn ann early: Ann if first is ann
+      a: seen by nobody
+    turn bob late: Bob if first is ann
+      b: seen by nobody
+    turn bob early: Bob if first is bob
+      b: seen by nobody
+    turn ann late: Ann if first is bob
+      a: seen by nobody
+    score 0, 0
+    """)
+  expect enclosed(picture) == [[["ann"], ["bob", "b"]], [["ann", "a"], ["bob"]]]
 }

@@ -2,6 +2,7 @@
 import ./dominance { Verdict }
 import ./enclosures { Enclosure }
 import ./game { Game }
+import ./order
 import ./parse
 import ./tree { Tree, unfold }
 
@@ -13,9 +14,10 @@ pub data Analysis {
   enclosure_of: Map<Int, Size>,   // for each position where a player chooses
 }
 
-pub fn Analysis.new(source: Str) -> Analysis {
+// `effort` bounds the search for a good order of branches.
+pub fn Analysis.new(source: Str, effort: Int = order.usual_effort) -> Analysis {
   game = parse.game(source)
-  tree = unfold(game)
+  var tree = unfold(game)
   found = enclosures.find(game, tree.positions)
   verdicts = found.map(enclosure => dominance.verdicts(tree, enclosure))
   var enclosure_of = Map<Int, Size>()
@@ -23,6 +25,7 @@ pub fn Analysis.new(source: Str) -> Analysis {
     for member in enclosure.members { enclosure_of[member] = index }
   }
 
+  order.improve(edit tree, found, effort)
   Analysis { game, tree, enclosures: found, verdicts, enclosure_of }
 }
 

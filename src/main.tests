@@ -68,6 +68,6 @@ test "a damaged game is drawn or refused, and never panics" (position: u16, new_
   var source = copy kuhn
   index = Int(position) % source.size
   if new_byte is some(byte) { source[index] = byte } else { source.truncate(index) }
-  analysis = Analysis.new(source.utf8_lossy()) catch _ { return }
+  analysis = Analysis.new(source.utf8_lossy(), effort: 30_000) catch _ { return }
   expect picture.draw(analysis).ends_with("</svg>\n")
 }

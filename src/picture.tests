@@ -1,7 +1,8 @@
 import ./drawing { Drawing, distance_to_edge, is_inside, read_svg }
 import ./model
 
-fn drawn(source: Str) -> Drawing { read_svg(draw(Analysis.new(source))) }
+// A short search is enough to shuffle the branches.
+fn drawn(source: Str) -> Drawing { read_svg(draw(Analysis.new(source, effort: 30_000))) }
 
 test "the picture has each of the model's plays once, with its scores and dimming" (seed: Int) {
   sample = model.sample(seed)

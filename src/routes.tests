@@ -1,7 +1,7 @@
 import ./analysis { Analysis }
 
 fn plan(source: Str) -> Plan {
-  analysis = Analysis.new(source)
+  analysis = Analysis.new(source, effort: 0)
   Plan.new(Grid.new(analysis.tree), analysis.enclosures)
 }
 

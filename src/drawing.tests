@@ -118,3 +118,21 @@ pub fn distance_to_edge(polygon: [Spot], spot: Spot) -> F64 {
 
   nearest
 }
+
+// The number in the marker at this position, and what the key says about it.
+pub fn Drawing.key_at(self, spot: Spot) -> (Text, Text)? {
+  marker = try @tags.find_where(tag => {
+    tag.get("class") == "position"
+      and tag.get("fill") != "white"
+      and Spot { x: tag.number("cx"), y: tag.number("cy") } == spot
+  })
+
+  number = @tags[marker + 1].text
+  for index, tag in @tags {
+    if tag.get("class") == "key" and @tags[index + 1].text == number {
+      return (number, @tags[index + 3].text)
+    }
+  }
+
+  panic("{number} isn't in the key")
+}

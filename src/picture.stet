@@ -1,7 +1,9 @@
 // Draws an analyzed game as SVG.
 import markup
 import ./analysis { Analysis }
-import ./layout { Layout, clearance, dimming_note, row_height }
+import ./game { Mover }
+import ./key { Entry }
+import ./layout { Layout, Point, clearance, dimming_note, row_height }
 import ./outline
 import ./palette
 import ./tree { Branch }
@@ -12,6 +14,11 @@ const title_height = 44
 const heading_height = 44
 const score_padding = 14
 const marker_radius = 9
+const chance_radius = 6
+const key_line_height = 24
+const key_indent = 28
+const key_gap = 24
+const key_caption = "Positions with the same number look the same to the player who is choosing."
 
 // A part of the picture, and how far right and down it reaches.
 data Part { svg: Html, right: Int, bottom: Int }
@@ -20,15 +27,17 @@ pub fn draw(analysis: Analysis) -> Text {
   layout = Layout.new(analysis)
   title = analysis.game.title else ""
   scores = score_table(analysis, layout)
+  entries = key.entries(analysis, layout)
+  key_part = key_table(entries, scores.right, scores.bottom + key_gap)
   top = margin + heading_height + if title.is_empty() { 0 } else { title_height }
-  width = 2 * margin + max(scores.right, Font.title.width(title))
-  height = top + scores.bottom + margin
+  width = 2 * margin + max(max(scores.right, key_part.right), Font.title.width(title))
+  height = top + key_part.bottom + margin
   svg: Html = """
     <svg xmlns="http://www.w3.org/2000/svg" width="{width}" height="{height}" viewBox="0 0 {width} {height}" font-family="Helvetica, Arial, sans-serif" font-size="{Font.body.size}" fill="{palette.ink}">
     <rect width="{width}" height="{height}" fill="white"/>
     <text class="title" x="{margin}" y="{margin + 18}" font-size="{Font.title.size}">{title}</text>
     <g transform="translate({margin} {top})">
-    {scores.svg}{headings(analysis, layout)}{outlines(analysis, layout)}{branches(analysis, layout)}{markers(analysis, layout)}</g>
+    {scores.svg}{headings(analysis, layout)}{outlines(analysis, layout)}{branches(analysis, layout)}{markers(analysis, layout, entries)}{key_part.svg}</g>
     </svg>
 
     """
@@ -151,17 +160,52 @@ fn branch_line(layout: Layout, position: Size, branch: Branch, color: Str) -> Ht
   "<path d=\"{path}\" fill=\"none\" stroke=\"{color}\" stroke-width=\"1.6\"/>"
 }
 
-fn markers(analysis: Analysis, layout: Layout) -> Html {
+fn markers(analysis: Analysis, layout: Layout, entries: [Entry]) -> Html {
   var svg: Html = ""
   for index, position in analysis.tree.positions {
+    if position.mover is not :chance { continue }
     center = layout.center(index)
-    color = palette.color(position.mover)
-    fill = if position.mover is :chance { "white" } else { color }
     svg.add("""
-      <circle class="position" cx="{center.x}" cy="{center.y}" r="{marker_radius}" fill="{fill}" stroke="{color}" stroke-width="1.6"/>
+      <circle class="position" cx="{center.x}" cy="{center.y}" r="{chance_radius}" fill="white" stroke="{palette.color(:chance)}" stroke-width="1.6"/>
 
       """)
   }
 
+  for index, entry in entries {
+    for member in analysis.enclosures[entry.enclosure].members {
+      svg.add(numbered_marker("position", layout.center(member), entry.mover, index + 1))
+    }
+  }
+
   svg
+}
+
+fn numbered_marker(class: Str, center: Point, mover: Mover, number: Int) -> Html {
+  size = min(Font.note.size, 28 / "{number}".size)  // Long numbers shrink to fit.
+  """
+    <circle class="{class}" cx="{center.x}" cy="{center.y}" r="{marker_radius}" fill="{palette.color(mover)}"/>
+    <text x="{center.x}" y="{center.y + (size + 1) / 3}" font-size="{size}" font-weight="bold" text-anchor="middle" fill="white">{number}</text>
+
+    """
+}
+
+// Lists the entries in as many columns as fit in `width`, under a line that says how to read them.
+fn key_table(entries: [Entry], width: Int, top: Int) -> Part {
+  widest = entries.map(entry => Font.body.width(entry.text)).max()
+    else return Part { svg: "", right: 0, bottom: top }
+  column_width = key_indent + widest
+  lines = entries.size.ceil_div(max(1, (width + key_gap) / (column_width + key_gap)))
+  var svg: Html = """
+    <text y="{top + 10}" font-size="{Font.note.size}" fill="{palette.muted}">{key_caption}</text>
+
+    """
+  for index, entry in entries {
+    x = index / lines * (column_width + key_gap)
+    y = top + (index % lines + 1) * key_line_height + marker_radius
+    svg.add(numbered_marker("key", Point { x: x + marker_radius, y }, entry.mover, index + 1))
+    svg.add("<text x=\"{x + key_indent}\" y=\"{y + 4}\">{entry.text}</text>\n")
+  }
+
+  right = max(column_width, Font.note.width(key_caption))
+  Part { svg, right, bottom: top + lines * key_line_height + 2 * marker_radius }
 }

@@ -63,3 +63,31 @@ test "enclosures that each span two turns, in opposite orders, are both drawn" {
     """)
   expect enclosed(picture) == [[["ann"], ["bob", "b"]], [["ann", "a"], ["bob"]]]
 }
+
+test "two positions have the same number exactly when they look alike" (seed: Int) {
+  sample = model.sample(seed)
+  picture = drawn(sample.source())
+  var groups = Map<Text, List<List<Text>>>()
+  for path, spot in picture.positions {
+    if picture.key_at(spot) is some((number, _)) { groups.get_or_insert(number, []).push(path) }
+  }
+
+  expect groups.values().map(group => group.sorted()).sorted()
+    == sample.look_alikes().values().map(group => group.sorted()).sorted()
+}
+
+test "the key says what the player has seen, and no more" {
+  picture = drawn("""
+    players Ann, Bob
+    turn card: chance
+      ace: seen by Bob as a card
+    turn opening: Ann
+      bet: seen by Bob
+    turn reply: Bob
+      call: seen by Ann
+    score 0, 0
+    """)
+  expect picture.key_at(picture.positions[["ace"]]) == ("1", "Ann has seen nothing")
+  expect picture.key_at(picture.positions[["ace", "bet"]])
+    == ("2", "Bob has seen a card (chance), then bet (Ann)")
+}

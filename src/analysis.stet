@@ -34,3 +34,15 @@ pub fn Analysis.better_than(self, position: Size, action: Str) -> Text? {
   enclosure = try @enclosure_of.get(position)
   @verdicts[enclosure].first_where(verdict => verdict.action == action)?.alternative
 }
+
+// The lines of the turns and scores that no play reaches, as when an earlier score always applies.
+pub fn Analysis.unreached_lines(self) -> List<Int> {
+  var reached = Set.of(@tree.positions.map(position => position.step))
+  reached.extend(@tree.endings.map(ending => ending.step))
+  var lines = List<Int>()
+  for index, step in @game.steps {
+    if not reached.has(index) { lines.push(step.line()) }
+  }
+
+  lines
+}

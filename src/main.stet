@@ -31,6 +31,10 @@ fn run(options: Options) {
     fail Failure { problem: :mistake_in_game, message: place + mistake.message }
   }
 
+  for line in analysis.unreached_lines() {
+    Log.line("game-tree: warning: no play reaches line {line}")
+  }
+
   svg = picture.draw(analysis)
   io.save_or_print(options.out?.path(), add => add(svg)) catch e {
     fail Failure { problem: :output_lost, message: "couldn't write the picture: {e}" }

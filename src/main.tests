@@ -53,6 +53,16 @@ test "a mistake in the game leaves the last picture alone" with scenarios {
   })
 }
 
+test "a turn or a score that no play reaches gets a warning, and the rest is drawn" with scenarios {
+  with_tool(() => {
+    turns = ["bid", "late"].map(name => "turn {name}: Ann\n  up: seen by nobody\nscore 1\n")
+    result = run_command("", input: "players Ann\n" + turns.join(""))
+    expect result.exit_code == 0 and read_svg(result.stdout).plays.size == 1
+    expect result.stderr
+      == [5, 7].map(line => "game-tree: warning: no play reaches line {line}\n").join("")
+  })
+}
+
 test "files that can't be read or written have their own exit codes" with scenarios {
   with_tool(() => {
     expect run_command("missing") == refusal(2, `"missing": no such file or folder`)

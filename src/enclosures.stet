@@ -12,21 +12,76 @@ pub data View { player: Size, history: List<Sighting> }
 pub data Enclosure { view: View, members: List<Size> }
 
 fn sighting(player: Size, move: Move) -> Sighting? {
+  // Players see their own moves, and those that they're said to see, and no others.
+  claim (result is not none) == (move.mover == :player(player) or move.seen_as.has(player))
+
+  // A disguise never gives away the real action.
+  claim if result is some(seen) and move.mover != :player(player) {
+    move.seen_as.get(player) == seen.action
+  }
+
   if move.mover == :player(player) { return Sighting { mover: move.mover, action: move.action } }
   Sighting { mover: move.mover, action: try move.seen_as.get(player) }
 }
 
 fn view_at(position: Position) -> View? {
+  claim (result is none) == (position.mover is :chance)
+  claim if result is some(view) {
+    position.mover == :player(view.player)
+      and view.history == position.past.filter_map(move => sighting(view.player, move))
+  }
+
   :player(player) = position.mover else return none
   View { player, history: position.past.filter_map(move => sighting(player, move)) }
 }
 
+// Whether each enclosure has just the positions with its view, and each view has one enclosure.
+spec fn is_grouping(enclosures: [Enclosure], positions: [Position]) -> Bool {
+  (every enclosure in enclosures {
+    enclosure.members.size > 0 and every member in enclosure.members {
+      member < positions.size and view_at(positions[member]) == enclosure.view
+    }
+  })
+    and (every index, position in positions {
+      if view_at(position) is not none {
+        any enclosure in enclosures { enclosure.members.has(index) }
+      }
+    })
+    and every i in 0..enclosures.size {
+      every j in 0..i { enclosures[i].view != enclosures[j].view }
+    }
+}
+
+spec fn actions_match(first: Position, second: Position) -> Bool {
+  every action: Text { first.offers(action) == second.offers(action) }
+}
+
+// Whether any two positions that look the same offer the same actions.
+spec fn is_consistent(positions: [Position]) -> Bool {
+  every i in 0..positions.size {
+    every j in 0..positions.size {
+      if view_at(positions[i]) is not none and view_at(positions[i]) == view_at(positions[j]) {
+        actions_match(positions[i], positions[j])
+      }
+    }
+  }
+}
+
 // Every position where a player chooses is in one enclosure. Chance's positions are in none.
 pub fn find(game: Game, positions: [Position]) -> List<Enclosure> {
+  claim succeeds == is_consistent(positions)
+  claim if succeeds { is_grouping(result, positions) }
+
   enclosures = group(positions)
-  for enclosure in enclosures {
+  for index, enclosure in enclosures {
+    invariant every done in enclosures[..index] {
+      every member in done.members { actions_match(positions[done.members[0]], positions[member]) }
+    }
+
     first = positions[enclosure.members[0]]
-    for member in enclosure.members {
+    for at, member in enclosure.members {
+      invariant every done in enclosure.members[..at] { actions_match(first, positions[done]) }
+
       if not offer_same_actions(first, positions[member]) {
         fail mismatch(game, first, positions[member])
       }
@@ -37,6 +92,8 @@ pub fn find(game: Game, positions: [Position]) -> List<Enclosure> {
 }
 
 fn group(positions: [Position]) -> List<Enclosure> {
+  claim is_grouping(result, positions)
+
   var members_by_view = Map<View, List<Size>>()
   for index, position in positions {
     if view_at(position) is some(view) { members_by_view.get_or_insert(view, []).push(index) }
@@ -47,6 +104,10 @@ fn group(positions: [Position]) -> List<Enclosure> {
 
 // The order doesn't matter, since it isn't something that a player sees.
 fn offer_same_actions(first: Position, second: Position) -> Bool {
+  claim result == actions_match(first, second)
+
+  prove every branch in first.branches { first.offers(branch.action) }
+  prove every branch in second.branches { second.offers(branch.action) }
   first.branches.all(branch => second.offers(branch.action))
     and second.branches.all(branch => first.offers(branch.action))
 }

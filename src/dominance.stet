@@ -9,13 +9,74 @@ pub data Verdict { action: Text, alternative: Text }
 // The least and the most that a player can score after an action at one position.
 data Spread { worst: Score, best: Score }
 
+// The player's scores in all the endings that can follow this action at this position.
+spec fn outcomes(tree: Tree, position: Int, action: Str, player: Int) -> [Score] {
+  found = tree.positions.get(position) else return []
+  branch = found.branches.first_where(branch => branch.action == action) else return []
+  if not (branch.first_ending <= branch.end_ending <= tree.endings.size) { return [] }
+  tree.endings[branch.first_ending..branch.end_ending].map(
+    ending => ending.scores.get(player) else 0
+  )
+}
+
+spec fn is_spread_of(spread: Spread, scores: [Score]) -> Bool {
+  scores.has(spread.worst)
+    and scores.has(spread.best)
+    and every score in scores { spread.worst <= score <= spread.best }
+}
+
+spec fn are_spreads_of(spreads: [Spread], tree: Tree, enclosure: Enclosure, action: Str) -> Bool {
+  spreads.size == enclosure.members.size and every at, member in enclosure.members {
+    is_spread_of(spreads[at], outcomes(tree, member, action, enclosure.view.player))
+  }
+}
+
+// The designer's meaning, with no bests or worsts: wherever in the enclosure the player really is,
+// and whatever happens next, `alternative` scores more.
+spec fn loses_to(tree: Tree, enclosure: Enclosure, action: Str, alternative: Str) -> Bool {
+  every member in enclosure.members {
+    every score in outcomes(tree, member, action, enclosure.view.player) {
+      every other in outcomes(tree, member, alternative, enclosure.view.player) { score < other }
+    }
+  }
+}
+
 // Returns a verdict for each action that should be dimmed, with the first alternative that beats
 // it.
 pub fn verdicts(tree: Tree, enclosure: Enclosure) -> List<Verdict> {
+  spec offered = tree.positions[enclosure.members[0]].branches
+  claim every verdict in result {
+    loses_to(tree, enclosure, verdict.action, verdict.alternative)
+      and verdict.action != verdict.alternative
+      and any branch in offered { branch.action == verdict.alternative }
+  }
+
+  claim every branch in offered {
+    every other in offered {
+      if loses_to(tree, enclosure, branch.action, other.action) {
+        any verdict in result { verdict.action == branch.action }
+      }
+    }
+  }
+
   actions = tree.positions[enclosure.members[0]].branches.map(branch => branch.action)
   spreads = actions.map(action => spreads_of(tree, enclosure, action))
   var verdicts = List<Verdict>()
   for index, action in actions {
+    invariant every done in 0..index {
+      every other in 0..actions.size {
+        if loses_to(tree, enclosure, actions[done], actions[other]) {
+          any verdict in verdicts { verdict.action == actions[done] }
+        }
+      }
+    }
+
+    prove every other in 0..actions.size {
+      if loses_to(tree, enclosure, action, actions[other]) {
+        always_loses(spreads[index], spreads[other])
+      }
+    }
+
     if spreads.find_where(other => always_loses(spreads[index], other)) is some(better) {
       verdicts.push(Verdict { action, alternative: actions[better] })
     }
@@ -26,6 +87,9 @@ pub fn verdicts(tree: Tree, enclosure: Enclosure) -> List<Verdict> {
 
 // Each list has a spread for each position of the enclosure.
 fn always_loses(action: [Spread], alternative: [Spread]) -> Bool {
+  require action.size == alternative.size
+  claim result == every member, spread in action { spread.best < alternative[member].worst }
+
   for member, spread in action {
     if spread.best >= alternative[member].worst { return false }
   }
@@ -34,15 +98,18 @@ fn always_loses(action: [Spread], alternative: [Spread]) -> Bool {
 }
 
 fn spreads_of(tree: Tree, enclosure: Enclosure, action: Str) -> List<Spread> {
-  enclosure.members.map(member => {
-    branch = tree.positions[member].branches.first_where(branch => branch.action == action)
-      else panic("an enclosure's positions offer the same actions")
-    spread_after(tree, branch, enclosure.view.player)
-  })
+  claim are_spreads_of(result, tree, enclosure, action)
+
+  enclosure.members.map(member => spread_after(tree, member, action, enclosure.view.player))
 }
 
-fn spread_after(tree: Tree, branch: Branch, player: Size) -> Spread {
+fn spread_after(tree: Tree, position: Size, action: Str, player: Size) -> Spread {
+  claim is_spread_of(result, outcomes(tree, position, action, player))
+
+  branch = tree.positions[position].branches.first_where(branch => branch.action == action)
+    else panic("an enclosure's positions offer the same actions")
   scores = tree.endings[branch.first_ending..branch.end_ending].map(ending => ending.scores[player])
+  prove scores == outcomes(tree, position, action, player)
   (some(worst), some(best)) = (scores.min(), scores.max()) else panic("every branch has an ending")
   Spread { worst, best }
 }

@@ -48,6 +48,7 @@ test "the dimmed actions are the model's" (seed: Int) {
       expect found.any(verdict => verdict.action == action) == sample.is_dimmed(path, action)
     }
 
+    expect found.size < sample.actions_at(path).size  // The player always has something left.
     for verdict in found {
       expect sample.loses_to(path, verdict.action, verdict.alternative)
     }

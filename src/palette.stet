@@ -10,7 +10,7 @@ pub const stripe = "#f4f5f7"
 // As 0xrrggbb. They repeat after seven players, but each column's heading says whose turn it is.
 const player_colors = [0x1f66c1, 0xc8501a, 0x1d8355, 0x8a44b8, 0xb82e6b, 0x0e7f8f, 0x8a6d00]
 
-const shade_percents = [13, 36, 4, 24]
+const shade_percents = [13, 36, 8, 24]
 
 pub fn color(mover: Mover) -> Text {
   match mover {

@@ -18,3 +18,17 @@
 4. Every way to play my game is drawn once, with its own scores, however the branches are ordered.
 5. A dashed outline goes around all of its own positions, and touches no other.
 6. Reordering never leaves the enclosures more broken up than the order that I wrote.
+
+## Other rules
+- A position that looks like no other is an enclosure by itself. It has a number, and its actions
+  can be dimmed, but it has no dashed outline.
+- Chance has no probabilities, enclosures or dimmed actions. Best and worst outcomes range over all
+  that chance and every player, including the chooser, could do next.
+- Only the losing action's own branch is dimmed. What follows it is judged separately.
+- If several alternatives beat an action, the picture names the first one written.
+- Look-alike positions may list their actions in different orders, and may be in different turns.
+- The order of branches aims first for the fewest breaks in enclosures, then for the fewest rows
+  between their positions, and then for the written order. A game always gives the same picture.
+- A game is refused if a play has no score, a turn offers no action or the same one twice, or it
+  ends before any turn. A turn or a score that no play reaches only gets a warning.
+- A refused game leaves an existing picture alone, and `-o` can't name the file given as the game.

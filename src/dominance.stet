@@ -71,12 +71,6 @@ pub fn verdicts(tree: Tree, enclosure: Enclosure) -> List<Verdict> {
       }
     }
 
-    prove every other in 0..actions.size {
-      if loses_to(tree, enclosure, action, actions[other]) {
-        always_loses(spreads[index], spreads[other])
-      }
-    }
-
     if spreads.find_where(other => always_loses(spreads[index], other)) is some(better) {
       verdicts.push(Verdict { action, alternative: actions[better] })
     }
@@ -109,7 +103,6 @@ fn spread_after(tree: Tree, position: Size, action: Str, player: Size) -> Spread
   branch = tree.positions[position].branches.first_where(branch => branch.action == action)
     else panic("an enclosure's positions offer the same actions")
   scores = tree.endings[branch.first_ending..branch.end_ending].map(ending => ending.scores[player])
-  prove scores == outcomes(tree, position, action, player)
   (some(worst), some(best)) = (scores.min(), scores.max()) else panic("every branch has an ending")
   Spread { worst, best }
 }

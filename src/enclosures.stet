@@ -106,8 +106,6 @@ fn group(positions: [Position]) -> List<Enclosure> {
 fn offer_same_actions(first: Position, second: Position) -> Bool {
   claim result == actions_match(first, second)
 
-  prove every branch in first.branches { first.offers(branch.action) }
-  prove every branch in second.branches { second.offers(branch.action) }
   first.branches.all(branch => second.offers(branch.action))
     and second.branches.all(branch => first.offers(branch.action))
 }

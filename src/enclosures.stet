@@ -15,6 +15,11 @@ fn sighting(player: Size, move: Move) -> Sighting? {
   // Players see their own moves, and those that they're said to see, and no others.
   claim (result is not none) == (move.mover == :player(player) or move.seen_as.has(player))
 
+  // They see who really moved, and know what they did themselves.
+  claim if result is some(seen) {
+    seen.mover == move.mover and if move.mover == :player(player) { seen.action == move.action }
+  }
+
   // A disguise never gives away the real action.
   claim if result is some(seen) and move.mover != :player(player) {
     move.seen_as.get(player) == seen.action

@@ -10,7 +10,7 @@ pub data DrawnBranch { from: Spot, to: Spot, action: Text, is_dimmed: Bool }
 pub data Drawing {
   tags: List<Tag>,
   positions: Map<List<Text>, Spot>,   // by the actions that lead there
-  plays: Map<List<Text>, List<Int>>,  // the scores, by the same
+  plays: Map<List<Text>, List<Int>>,  // the scores in millionths, by the same
   dimmed: Set<List<Text>>,
 }
 
@@ -23,6 +23,11 @@ pub fn Tag.number(self, attribute: Str) -> Int { to_number(@get(attribute)) }
 
 fn to_number(text: Str) -> Int {
   text.replace("−", "-").to_int() else panic("{text} isn't a number")
+}
+
+fn millionths(score: Str) -> Int {
+  (whole, fraction) = score.cut('.')
+  to_number(whole + (fraction else "").pad_end(6, '0'))
 }
 
 pub fn Drawing.with_class(self, class: Str) -> List<Tag> {
@@ -57,7 +62,8 @@ pub fn read_svg(svg: Str) -> Drawing {
     expect not drawing.positions.has(path) and not drawing.plays.has(path)
     if not spots.has(spot) {
       beside = scores.filter(tag => (tag.number("y") - spot.y).abs() < 8)
-      drawing.plays[path] = beside.sorted_by(tag => tag.number("x")).map(tag => to_number(tag.text))
+      drawing.plays[path] =
+        beside.sorted_by(tag => tag.number("x")).map(tag => millionths(tag.text))
       continue
     }
 

@@ -61,6 +61,6 @@ test "a game that can't be played through is refused" {
 test "the tree has exactly the model's plays and scores" (seed: Int) {
   sample = model.sample(seed, is_regular: false)
   expect plays(sample.source()) == sample.plays.map(play => {
-    "{play.actions.join(" ")}: {play.scores.map(score => "{score}").join(" ")}"
+    "{play.actions.join(" ")}: {play.scores.map(model.score_text).join(" ")}"
   })
 }

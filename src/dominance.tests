@@ -38,7 +38,7 @@ test "a tie, a win somewhere, or a different winner at each position saves an ac
 }
 
 test "the dimmed actions are the model's" (seed: Int) {
-  sample = model.sample(seed)
+  sample = model.drawable(seed)
   game = parse.game(sample.source())
   tree = unfold(game)
   for enclosure in enclosures.find(game, tree.positions) {

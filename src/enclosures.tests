@@ -66,12 +66,9 @@ test "positions that look the same have to offer the same actions" {
 }
 
 test "the enclosures and the refusals are the model's" (seed: Int, is_regular: Bool) {
-  sample = model.sample(seed, is_regular)
-  expected = sample.look_alikes().values()
-  if expected.all(
-    group => group.all(path => sample.actions_at(path) == sample.actions_at(group[0]))
-  ) {
-    expect paths(sample.source()) == expected
+  sample = model.sample(seed, if is_regular { :regular } else { :uneven })
+  if sample.is_consistent() {
+    expect paths(sample.source()) == sample.look_alikes.values()
   } else {
     expect paths(sample.source()) fails Mistake { .. }
   }

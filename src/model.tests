@@ -2,9 +2,21 @@
 // program. The model names a position by its path, which is the list of actions that lead to it.
 import random
 
-type Visibility = hidden | plain | disguised
+// In a regular game, each player always has the same actions, so look-alike positions can't differ.
+// In an uneven one they can, and a careless one may not even be playable.
+pub type Style = regular | uneven | careless
 
-data SampleAction { name: Text, visibility: List<Visibility> }
+pub type Flaw = no_score | no_action | repeated_action
+
+pub type Look = hidden | plain | disguised(Text)
+
+// One indented line. It has a look for each player, and `witnesses` is one way to write those.
+data SampleOffer {
+  names: List<Text>,
+  condition: SampleCondition,
+  looks: List<Look>,
+  witnesses: Text,
+}
 
 // A turn is known by its index in the steps.
 data SampleTest { turn: Int, actions: List<Text>, is_negated: Bool }
@@ -13,7 +25,7 @@ data SampleTest { turn: Int, actions: List<Text>, is_negated: Bool }
 data SampleCondition { alternatives: List<List<SampleTest>> = [] }
 
 // `mover` is none for chance.
-data SampleTurn { mover: Int?, actions: List<SampleAction> }
+data SampleTurn { mover: Int?, names: List<Text>, offers: List<SampleOffer> }
 
 // The model counts scores in millionths.
 type StepKind = turn(SampleTurn) | score(List<Int>)
@@ -21,39 +33,66 @@ type StepKind = turn(SampleTurn) | score(List<Int>)
 data SampleStep { kind: StepKind, condition: SampleCondition }
 
 // `scores` is empty until the play has ended.
-pub data Play { turns: List<Int>, actions: List<Text>, scores: List<Int> }
+pub data Play {
+  turns: List<Int> = [],
+  actions: List<Text> = [],
+  looks: List<List<Look>> = [],
+  scores: List<Int> = [],
+}
 
-pub type Sample { player_count: Int, steps: List<SampleStep>, pub readonly plays: List<Play> }
+pub type Sample {
+  pub readonly player_count: Int,
+  steps: List<SampleStep> = [],
+  pub readonly plays: List<Play> = [],
+  pub readonly flaws: Set<Flaw> = Set(),
+  reached: Set<Int> = Set(),  // the steps that apply in some play
+  plays_by_path: Map<List<Text>, List<Int>> = Map(),
 
-const action_names: List<Text> = ["a", "b", "c"]
+  // Every position, grouped by what its chooser knows.
+  pub readonly look_alikes: Map<Text, List<List<Text>>> = Map(),
+}
+
+const action_names: List<Text> = ["bet", "all in", "double or nothing"]
+
+// A disguise can pass for a real action.
+const disguises: List<Text> = ["bet", "all in", "a card"]
 
 // Each player's scores are a few multiples of one of these, so that they often tie or nearly do.
 const score_units = [1_000_000, 1_000_000, 250_000, 1]
 
-// If `is_regular`, each player always has the same actions, so look-alike positions can't differ.
-pub fn sample(seed: Int, is_regular: Bool = true, max_turns: Int = 5) -> Sample {
+// A game that isn't refused. Nearly half of them are uneven.
+pub fn drawable(seed: Int) -> Sample {
+  uneven = sample(seed, :uneven)
+  if seed % 2 != 0 and uneven.is_consistent() { uneven } else { sample(seed) }
+}
+
+pub fn sample(seed: Int, style: Style = :regular, max_turns: Int = 6) -> Sample {
   var rng = random.new(seed)
   player_count = 1 + rng.below(3)
   usual_counts = List.filled_by(player_count, _ => 2 + rng.below(4) / 3)
   units = List.filled_by(player_count, _ => score_units[rng.below(score_units.size)])
-  var sample = Sample { player_count, steps: [], plays: [] }
+  var sample = Sample { player_count }
   for _ in 0..max_turns - rng.below(5) / 2 {
     var mover: Int? = if rng.chance(0.25) { none } else { rng.below(player_count) }
     var condition = SampleCondition {}
     if sample.turns().last() is some(last) {
       // A twin of the last turn, for the plays that skip it, makes enclosures that span turns.
       if sample.steps[last].condition.alternatives.first() is some(tests) and rng.chance(0.6) {
-        opposite = SampleTest { ..tests[0], is_negated: not tests[0].is_negated }
-        condition = SampleCondition { alternatives: [[opposite]] }
+        condition = tests[0].opposite().alone()
         mover = sample.turn(last).mover
       } else if rng.chance(0.45) {
         condition = sample.random_condition(edit rng)
       }
     }
 
-    count = if is_regular and mover is some(who) { usual_counts[who] } else { 1 + rng.below(3) }
-    actions = random_actions(edit rng, count, player_count)
-    sample.steps.push(SampleStep { kind: :turn(SampleTurn { mover, actions }), condition })
+    count = if style == :regular and mover is some(who) {
+      usual_counts[who]
+    } else {
+      1 + rng.below(3)
+    }
+
+    turn = sample.random_turn(edit rng, mover, count, style)
+    sample.steps.push(SampleStep { kind: :turn(turn), condition })
     if sample.turns().size > 1 and rng.chance(0.2) {
       ending = sample.random_condition(edit rng)
       sample.steps.push(SampleStep {
@@ -64,9 +103,11 @@ pub fn sample(seed: Int, is_regular: Bool = true, max_turns: Int = 5) -> Sample 
   }
 
   // Each play that's still going gets scores of its own, and the last of those needs no `if`.
-  unfinished = all_plays(sample.steps).filter(play => play.scores.is_empty())
+  sample.play_all()
+  unfinished = sample.plays.filter(play => play.scores.is_empty())
   bonus = rng.below(5)
   for index, play in unfinished {
+    if style == :careless and index == unfinished.size - 1 and rng.chance(0.2) { break }
     var scores = random_scores(edit rng, units)
 
     // A bonus for one action makes the others lose, or nearly lose, all through large enclosures.
@@ -80,22 +121,80 @@ pub fn sample(seed: Int, is_regular: Bool = true, max_turns: Int = 5) -> Sample 
     sample.steps.push(SampleStep { kind: :score(scores), condition })
   }
 
-  sample.plays = all_plays(sample.steps)
+  sample.play_all()
+  sample.index_positions()
   sample
 }
 
-fn random_actions(edit rng: random.Rng, count: Int, player_count: Int) -> List<SampleAction> {
-  var actions = List<SampleAction>(), visibility = List<Visibility>()
-  for name in action_names[..count] {
-    if actions.is_empty() or rng.chance(0.3) {
-      visibility = List.filled_by(player_count, _ => Visibility.all[max(rng.below(4) - 1, 0)])
+fn Sample.random_turn(
+  self,
+  edit rng: random.Rng,
+  mover: Int?,
+  count: Int,
+  style: Style,
+) -> SampleTurn {
+  var names = copy action_names[..count], offers = List<SampleOffer>()
+  if rng.chance(0.5) { names.reverse() }
+
+  var start = 0
+  while start < count {
+    end = if rng.chance(0.6) { count } else { start + 1 }
+    var conditions: List<SampleCondition> = [SampleCondition {}]
+    if not @steps.is_empty() and rng.chance(0.3) {
+      // Listing the actions twice changes who sees them. They may also be missing from some plays.
+      test = @random_test(edit rng)
+      conditions = [test.alone(), test.opposite().alone()]
+      if style == :careless and rng.chance(0.5) {
+        conditions[1] = @random_condition(edit rng)
+      } else if start > 0 and (style != :regular or mover is none) and rng.chance(0.7) {
+        conditions = [@random_condition(edit rng)]
+      }
     }
 
-    actions.push(SampleAction { name, visibility })
+    for condition in conditions {
+      looks = List.filled_by(@player_count, player => {
+        if mover == player { Look.plain } else { random_look(edit rng) }
+      })
+
+      witnesses = random_wording(edit rng, mover, looks)
+      offers.push(SampleOffer { names: copy names[start..end], condition, looks, witnesses })
+    }
+
+    start = end
   }
 
-  if rng.chance(0.5) { actions.reverse() }
-  actions
+  SampleTurn { mover, names, offers }
+}
+
+fn random_look(edit rng: random.Rng) -> Look {
+  match rng.below(5) {
+    0 | 1 => :hidden
+    2 => :plain
+    else => :disguised(disguises[rng.below(disguises.size)])
+  }
+}
+
+// A named player overrides `everyone`, in any order, and the mover may be named or not.
+fn random_wording(edit rng: random.Rng, mover: Int?, looks: [Look]) -> Text {
+  var witnesses = List<Text>(), usual = Look.hidden
+  if not looks.has(:hidden) and rng.chance(0.6) {
+    usual = looks[rng.below(looks.size)]
+    witnesses.push(witness("everyone", usual))
+  }
+
+  for player, look in looks {
+    is_implied = look == usual or mover == player
+    if look != :hidden and (not is_implied or rng.chance(0.2)) {
+      witnesses.push(witness("P{player}", look))
+    }
+  }
+
+  rng.shuffle(edit witnesses)
+  if witnesses.is_empty() { "nobody" } else { witnesses.join(", ") }
+}
+
+fn witness(who: Str, look: Look) -> Text {
+  if look is :disguised(disguise) { "{who} as {disguise}" } else { who }
 }
 
 fn random_scores(edit rng: random.Rng, units: [Int]) -> List<Int> {
@@ -103,20 +202,24 @@ fn random_scores(edit rng: random.Rng, units: [Int]) -> List<Int> {
 }
 
 fn Sample.random_condition(self, edit rng: random.Rng) -> SampleCondition {
-  turns = @turns()
   alternatives = List.filled_by(1 + rng.below(4) / 3, _ => {
-    List.filled_by(1 + rng.below(4) / 3, _ => @random_test(edit rng, turns[rng.below(turns.size)]))
+    List.filled_by(1 + rng.below(4) / 3, _ => @random_test(edit rng))
   })
 
   SampleCondition { alternatives }
 }
 
-fn Sample.random_test(self, edit rng: random.Rng, turn: Int) -> SampleTest {
-  var names = @turn(turn).actions.map(action => action.name)
+fn Sample.random_test(self, edit rng: random.Rng) -> SampleTest {
+  turn = rng.choice(@turns()) else panic("a game starts with a turn")
+  var names = @turn(turn).names
   rng.shuffle(edit names)
   names.truncate(if names.size > 2 { 1 + rng.below(2) } else { 1 })
   SampleTest { turn, actions: names, is_negated: rng.chance(0.3) }
 }
+
+fn SampleTest.opposite(self) -> SampleTest { SampleTest { ..self, is_negated: not @is_negated } }
+
+fn SampleTest.alone(self) -> SampleCondition { SampleCondition { alternatives: [[self]] } }
 
 fn just_this(play: Play) -> SampleCondition {
   tests = List.filled_by(play.turns.size, at => {
@@ -144,29 +247,39 @@ fn SampleCondition.holds(self, play: Play) -> Bool {
 }
 
 // Takes all the plays down the file together, a step at a time.
-fn all_plays(steps: [SampleStep]) -> List<Play> {
-  var plays: List<Play> = [Play { turns: [], actions: [], scores: [] }]
-  for index, step in steps {
+fn Sample.play_all(edit self) {
+  var plays: List<Play> = [Play {}], flaws = Set<Flaw>(), reached = Set<Int>()
+  for index, step in @steps {
     for play in replace(edit plays, []) {
       if not play.scores.is_empty() or not step.condition.holds(play) {
         plays.push(play)
         continue
       }
 
+      reached.add(index)
       match step.kind {
         :score(scores) => plays.push(Play { ..play, scores })
-        :turn(turn) => for action in turn.actions {
-          plays.push(Play {
-            ..play,
-            turns: play.turns + [index],
-            actions: play.actions + [action.name],
-          })
+        :turn(turn) => {
+          offers = turn.offers.filter(offer => offer.condition.holds(play))
+          names = offers.flat_map(offer => offer.names)
+          if names.is_empty() { flaws.add(:no_action) }
+          if Set.of(names).size < names.size { flaws.add(:repeated_action) }
+          for offer in offers {
+            for name in offer.names {
+              plays.push(Play {
+                turns: play.turns + [index],
+                actions: play.actions + [name],
+                looks: play.looks + [offer.looks],
+              })
+            }
+          }
         }
       }
     }
   }
 
-  plays
+  if plays.any(play => play.scores.is_empty()) { flaws.add(:no_score) }
+  self = Sample { ..self, plays, flaws, reached }
 }
 
 pub fn Sample.source(self) -> Text {
@@ -178,10 +291,10 @@ pub fn Sample.source(self) -> Text {
         source.add("score {scores.map(score_text).join(", ")}{step.condition.source()}\n")
       }
       :turn(turn) => {
-        mover = turn.mover.map(player => "P{player}") else "chance"
-        source.add("turn t{index}: {mover}{step.condition.source()}\n")
-        for action in turn.actions {
-          source.add("  {action.name}: seen by {witnesses(turn, action)}\n")
+        source.add("turn t{index}: {name_of(turn.mover)}{step.condition.source()}\n")
+        for offer in turn.offers {
+          names = offer.names.map(quoted).join(", ")
+          source.add("  {names}{offer.condition.source()}: seen by {offer.witnesses}\n")
         }
       }
     }
@@ -190,14 +303,21 @@ pub fn Sample.source(self) -> Text {
   source
 }
 
-fn witnesses(turn: SampleTurn, action: SampleAction) -> Text {
-  var witnesses = List<Text>()
-  for player, visibility in action.visibility {
-    if turn.mover == player or visibility == :hidden { continue }
-    witnesses.push(if visibility == :plain { "P{player}" } else { "P{player} as a" })
+pub fn name_of(mover: Int?) -> Text { mover.map(player => "P{player}") else "chance" }
+
+fn quoted(name: Text) -> Text {
+  if name.contains(" or ") { "\"{name}\"" } else { name }
+}
+
+// The lines of the source whose turns and scores apply in no play.
+pub fn Sample.unreached_lines(self) -> List<Int> {
+  var lines = List<Int>(), line = 2
+  for index, step in @steps {
+    if not @reached.has(index) { lines.push(line) }
+    line += if step.kind is :turn(turn) { 1 + turn.offers.size } else { 1 }
   }
 
-  if witnesses.is_empty() { "nobody" } else { witnesses.join(", ") }
+  lines
 }
 
 fn SampleCondition.source(self) -> Text {
@@ -206,7 +326,7 @@ fn SampleCondition.source(self) -> Text {
 }
 
 fn SampleTest.source(self) -> Text {
-  "t{@turn} {if @is_negated { "is not" } else { "is" }} {@actions.join(" or ")}"
+  "t{@turn} {if @is_negated { "is not" } else { "is" }} {@actions.map(quoted).join(" or ")}"
 }
 
 // Writes millionths as a designer would, as in "-0.25".
@@ -218,49 +338,54 @@ pub fn score_text(score: Int) -> Text {
 
 expect [10_000_000, 0, -250_000, 1].map(score_text) == ["10", "0", "-0.25", "0.000001"]
 
-fn Sample.plays_through(self, path: [Text]) -> List<Play> {
-  @plays.filter(play => play.actions.first_items(path.size) == path)
+fn Sample.index_positions(edit self) {
+  for index, play in @plays {
+    for size in 0..=play.actions.size {
+      @plays_by_path.get_or_insert(copy play.actions[..size], []).push(index)
+    }
+  }
+
+  for path in @plays_by_path.keys() {
+    if @first_play_through(path).actions == path { continue }
+    if @knowledge(path) is some(known) { @look_alikes.get_or_insert(known, []).push(path) }
+  }
 }
+
+fn Sample.plays_through(self, path: [Text]) -> List<Play> {
+  @plays_by_path[path].map(index => @plays[index])
+}
+
+fn Sample.first_play_through(self, path: [Text]) -> read Play { @plays[@plays_by_path[path][0]] }
 
 // The player who chooses at this position, or none for chance.
 pub fn Sample.chooser(self, path: [Text]) -> Int? {
-  @turn(@plays_through(path)[0].turns[path.size]).mover
+  @turn(@first_play_through(path).turns[path.size]).mover
 }
 
 pub fn Sample.actions_at(self, path: [Text]) -> Set<Text> {
   Set.of(@plays_through(path).map(play => play.actions[path.size]))
 }
 
-// The chooser and all that they have seen, as text. It's none where chance moves.
+// The chooser and all that they have seen, in the words of the key. It's none where chance moves.
 pub fn Sample.knowledge(self, path: [Text]) -> Text? {
   player = try @chooser(path)
-  play = @plays_through(path)[0]
-  var knowledge = "{player} saw"
+  play = @first_play_through(path)
+  var seen = List<Text>()
   for at, name in path {
-    turn = @turn(play.turns[at])
-    action = turn.actions.first_where(action => action.name == name) else panic("it was played")
-    visibility = if turn.mover == player { Visibility.plain } else { action.visibility[player] }
-    match visibility {
+    mover = name_of(@turn(play.turns[at]).mover)
+    match play.looks[at][player] {
       :hidden => {}
-      :plain => knowledge.add(" {turn.mover else -1}:{name}")
-      :disguised => knowledge.add(" {turn.mover else -1}:a")
+      :plain => seen.push("{name} ({mover})")
+      :disguised(disguise) => seen.push("{disguise} ({mover})")
     }
   }
 
-  knowledge
+  "P{player} has seen {if seen.is_empty() { "nothing" } else { seen.join(", then ") }}"
 }
 
-// Every position, grouped by what its chooser knows.
-pub fn Sample.look_alikes(self) -> Map<Text, List<List<Text>>> {
-  var groups = Map<Text, List<List<Text>>>()
-  for play in @plays {
-    for size in 0..play.actions.size {
-      path = copy play.actions[..size]
-      if @knowledge(path) is some(known) { groups.get_or_insert(known, []).push_unique(path) }
-    }
-  }
-
-  groups
+// Whether the positions that look alike offer the same actions.
+pub fn Sample.is_consistent(self) -> Bool {
+  @look_alikes.all((_, group) => group.all(path => @actions_at(path) == @actions_at(group[0])))
 }
 
 // Whether every play after `action` scores less for the chooser than every play after
@@ -268,11 +393,10 @@ pub fn Sample.look_alikes(self) -> Map<Text, List<List<Text>>> {
 pub fn Sample.loses_to(self, path: [Text], action: Text, alternative: Text) -> Bool {
   player = @chooser(path) else return false
   known = @knowledge(path) else return false
-  @look_alikes()[known].all(position => {
-    @plays_through(position + [action]).all(play => {
-      @plays_through(position + [alternative])
-        .all(other => play.scores[player] < other.scores[player])
-    })
+  @look_alikes[known].all(position => {
+    others = @plays_through(position + [alternative])
+    @plays_through(position + [action])
+      .all(play => others.all(other => play.scores[player] < other.scores[player]))
   })
 }
 

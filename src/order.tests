@@ -65,7 +65,7 @@ test "branches stay as they were written when nothing is gained" {
 }
 
 test "wherever the search is stopped, it has added no break" (seed: Int, effort: u16) {
-  source = model.sample(seed).source()
+  source = model.drawable(seed).source()
   expect breaks_after(source, effort) <= breaks_after(source, 0)
 }
 

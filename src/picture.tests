@@ -5,7 +5,7 @@ import ./model
 fn drawn(source: Str) -> Drawing { read_svg(draw(Analysis.new(source, effort: 30_000))) }
 
 test "the picture has each of the model's plays once, with its scores and dimming" (seed: Int) {
-  sample = model.sample(seed)
+  sample = model.drawable(seed)
   picture = drawn(sample.source())
   expect picture.plays == Map.of(sample.plays, play => (play.actions, play.scores))
   for path, _ in picture.positions {
@@ -41,8 +41,8 @@ fn enclosed(picture: Drawing) -> List<List<List<Text>>> {
 }
 
 test "each outline surrounds exactly one of the model's groups of look-alikes" (seed: Int) {
-  sample = model.sample(seed)
-  groups = sample.look_alikes().values().filter(group => group.size > 1)
+  sample = model.drawable(seed)
+  groups = sample.look_alikes.values().filter(group => group.size > 1)
   expect enclosed(drawn(sample.source())) == groups.map(group => group.sorted()).sorted()
 }
 
@@ -65,7 +65,7 @@ test "enclosures that each span two turns, in opposite orders, are both drawn" {
 }
 
 test "two positions have the same number exactly when they look alike" (seed: Int) {
-  sample = model.sample(seed)
+  sample = model.drawable(seed)
   picture = drawn(sample.source())
   var groups = Map<Text, List<List<Text>>>()
   for path, spot in picture.positions {
@@ -73,7 +73,7 @@ test "two positions have the same number exactly when they look alike" (seed: In
   }
 
   expect groups.values().map(group => group.sorted()).sorted()
-    == sample.look_alikes().values().map(group => group.sorted()).sorted()
+    == sample.look_alikes.values().map(group => group.sorted()).sorted()
 }
 
 test "the key says what the player has seen, and no more" {

@@ -59,8 +59,24 @@ test "a game that can't be played through is refused" {
 }
 
 test "the tree has exactly the model's plays and scores" (seed: Int) {
-  sample = model.sample(seed, is_regular: false)
+  sample = model.sample(seed, :uneven)
   expect plays(sample.source()) == sample.plays.map(play => {
     "{play.actions.join(" ")}: {play.scores.map(model.score_text).join(" ")}"
   })
+}
+
+table words_for(flaw: model.Flaw) -> Str {
+  :no_score        => "no score applies"
+  :no_action       => "offers no action"
+  :repeated_action => "is offered twice"
+}
+
+test "a careless game is refused exactly when the model finds a flaw, and for that" (seed: Int) {
+  sample = model.sample(seed, :careless)
+  _ = plays(sample.source()) catch mistake {
+    expect sample.flaws.any(flaw => mistake.message.contains(words_for(flaw)))
+    return
+  }
+
+  expect sample.flaws.is_empty()
 }

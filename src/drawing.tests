@@ -1,22 +1,41 @@
 // Reads a picture back as a person would: by following its lines from the root.
 
-// `text` is what follows the tag, up to the next one.
-pub data Tag { source: Text, text: Text }
+// `text` is what follows the tag, up to the next one. `groups` has the tags around it, innermost
+// first, and `order` is its place in the file, where a later tag is painted over an earlier one.
+pub data Tag { source: Text, text: Text, groups: Text, order: Size }
 
 pub data Spot { x: Int, y: Int }
 
-pub data DrawnBranch { from: Spot, to: Spot, action: Text, is_dimmed: Bool }
+// `note` is what's written under the line.
+pub data DrawnBranch { from: Spot, to: Spot, line: Tag, label: Tag, note: Tag?, is_dimmed: Bool }
+
+pub data Heading { name: Tag, caption: Tag }
 
 pub data Drawing {
   tags: List<Tag>,
-  positions: Map<List<Text>, Spot>,   // by the actions that lead there
-  plays: Map<List<Text>, List<Int>>,  // the scores in millionths, by the same
-  dimmed: Set<List<Text>>,
+  markers: Map<Spot, Tag>,
+  positions: Map<List<Text>, Spot> = Map(),        // by the actions that lead there
+  branches: Map<List<Text>, DrawnBranch> = Map(),  // by the same, with their own
+  scores: Map<List<Text>, List<Tag>> = Map(),      // from left to right
+  plays: Map<List<Text>, List<Int>> = Map(),       // those scores, in millionths
+  dimmed: Set<List<Text>> = Set(),
 }
 
-pub fn Tag.get(self, attribute: Str) -> Text {
-  rest = @source.cut_text(" {attribute}=\"").1 else return ""
+pub fn Tag.get(self, attribute: Str) -> Text { value_of(@source, attribute) }
+
+// An attribute such as a color, which a tag inherits if it doesn't have its own.
+pub fn Tag.style(self, attribute: Str) -> Text { value_of(@source + @groups, attribute) }
+
+fn value_of(source: Str, attribute: Str) -> Text {
+  rest = source.cut_text(" {attribute}=\"").1 else return ""
   rest.cut('"').0
+}
+
+// From 0 for black to 255 for white.
+pub fn Tag.lightness(self, attribute: Str) -> Int {
+  color = @style(attribute)
+  rgb = color.trim_prefix("#").parse_digits(16) else panic("{color} isn't a color")
+  Int((30 * (rgb >> 16) + 59 * ((rgb >> 8) & 0xff) + 11 * (rgb & 0xff)) / 100)
 }
 
 pub fn Tag.number(self, attribute: Str) -> Int { to_number(@get(attribute)) }
@@ -34,51 +53,85 @@ pub fn Drawing.with_class(self, class: Str) -> List<Tag> {
   @tags.filter(tag => tag.get("class") == class)
 }
 
-pub fn read_svg(svg: Str) -> Drawing {
-  tags = svg.split('<').filter_map(piece => {
-    (source, text) = piece.cut('>')
-    Tag { source, text: try text }
-  })
-
-  var branches = List<DrawnBranch>()
-  for index, tag in tags {
-    if not tag.get("class").ends_with("branch") { continue }
-    path = tags[index + 1].get("d").words().list()
-    branches.push(DrawnBranch {
-      from: Spot { x: to_number(path[1]), y: to_number(path[2]) },
-      to: Spot { x: to_number(path[path.size - 1]), y: to_number(path[path.size - 3]) },
-      action: tags[index + 2].text,
-      is_dimmed: tag.get("class") == "dimmed branch",
-    })
+fn read_tags(svg: Str) -> List<Tag> {
+  var tags = List<Tag>(), groups = List<Text>()
+  for piece in svg.split('<') {
+    (source, some(text)) = piece.cut('>') else continue
+    if source is "/g" | "/svg" { _ = groups.pop() }
+    tags.push(Tag { source, text, groups: groups.reversed().join(" "), order: tags.size })
+    if source.cut(' ').0 is "g" | "svg" { groups.push(source) }
   }
 
-  var drawing = Drawing { tags, positions: Map(), plays: Map(), dimmed: Set() }
-  scores = drawing.with_class("score")
-  spots =
-    drawing.with_class("position").map(tag => Spot { x: tag.number("cx"), y: tag.number("cy") })
-  root = spots.min_by(spot => spot.x) else panic("a picture has a root")
-  var waiting: List<(List<Text>, Spot)> = [([], root)]
+  tags
+}
+
+// `tags` starts with those in the branch's group.
+fn read_branch(group: Tag, tags: [Tag]) -> DrawnBranch {
+  (line, label) = (tags[0], tags[1])
+  note: Tag? = if tags[3].source == "/g" { none } else { tags[3] }
+  path = line.get("d").words().list()
+  from = Spot { x: to_number(path[1]), y: to_number(path[2]) }
+  bend = Spot { x: to_number(path[path.size - 4]), y: to_number(path[path.size - 3]) }
+  to = Spot { x: to_number(path[path.size - 1]), y: bend.y }
+
+  // The words sit on the line's last, level stretch, so they can't be taken for another branch's.
+  expect bend.x <= label.number("x") < to.x and 0 < to.y - label.number("y") < 8
+  if note is some(below) {
+    expect below.number("x") == label.number("x") and 8 < below.number("y") - to.y < 16
+  }
+
+  DrawnBranch { from, to, line, label, note, is_dimmed: group.get("class") == "dimmed branch" }
+}
+
+pub fn read_svg(svg: Str) -> Drawing {
+  tags = read_tags(svg)
+  var branches = List<DrawnBranch>(), markers = List<Tag>(), scores = List<(Int, Tag)>()
+  for tag in tags {
+    match tag.get("class") {
+      "branch" | "dimmed branch" => branches.push(read_branch(tag, tags[tag.order + 1..]))
+      "position" => markers.push(tag)
+      "score" => scores.push((tag.number("y"), tag))
+      else => {}
+    }
+  }
+
+  spots = Map.of(markers, tag => (Spot { x: tag.number("cx"), y: tag.number("cy") }, tag))
+  root = spots.keys().min_by(spot => spot.x) else panic("a picture has a root")
+  var drawing = Drawing { tags, markers: spots }, waiting: List<(List<Text>, Spot)> = [([], root)]
   while waiting.pop() is some((path, spot)) {
     expect not drawing.positions.has(path) and not drawing.plays.has(path)
-    if not spots.has(spot) {
-      beside = scores.filter(tag => (tag.number("y") - spot.y).abs() < 8)
-      drawing.plays[path] =
-        beside.sorted_by(tag => tag.number("x")).map(tag => millionths(tag.text))
+    if not drawing.markers.has(spot) {
+      beside = scores.filter_map(((y, tag)) => if (y - spot.y).abs() < 8 { tag } else { none })
+      drawing.scores[path] = beside.sorted_by(tag => tag.number("x"))
+      drawing.plays[path] = drawing.scores[path].map(tag => millionths(tag.text))
       continue
     }
 
     drawing.positions[path] = spot
     for branch in branches {
       if branch.from != spot { continue }
-      waiting.push((path + [branch.action], branch.to))
-      if branch.is_dimmed { drawing.dimmed.add(path + [branch.action]) }
+      onward = path + [branch.label.text]
+      waiting.push((onward, branch.to))
+      drawing.branches[onward] = branch
+      if branch.is_dimmed { drawing.dimmed.add(onward) }
     }
   }
 
   // Nothing is drawn that the root doesn't lead to.
-  expect drawing.positions.size == spots.size
+  expect drawing.positions.size == markers.size
   expect drawing.positions.size + drawing.plays.size == branches.size + 1
+  expect drawing.scores.values().sum(row => row.size) == scores.size
   drawing
+}
+
+// The bold names above the tree and the scores, from left to right, each with the line below it.
+pub fn Drawing.headings(self) -> List<Heading> {
+  above = @tags.filter(tag => tag.source.starts_with("text ") and tag.number("y") < 0)
+  columns = above.sorted_by(tag => (tag.number("x"), tag.number("y")))
+  columns.chunks(2).map(pair => {
+    expect pair[0].get("x") == pair[1].get("x") and pair[0].style("font-weight") == "bold"
+    Heading { name: pair[0], caption: pair[1] }
+  })
 }
 
 // Each enclosure's outline as a polygon, with its arcs cut straight.
@@ -127,15 +180,15 @@ pub fn distance_to_edge(polygon: [Spot], spot: Spot) -> F64 {
 
 // The number in the marker at this position, and what the key says about it.
 pub fn Drawing.key_at(self, spot: Spot) -> (Text, Text)? {
-  marker = try @tags.find_where(tag => {
-    tag.get("class") == "position"
-      and tag.get("fill") != "white"
-      and Spot { x: tag.number("cx"), y: tag.number("cy") } == spot
-  })
-
-  number = @tags[marker + 1].text
+  marker = @markers[spot]
+  if marker.get("fill") == "white" { return none }
+  label = @tags[marker.order + 1]
+  expect label.number("x") == spot.x and (label.number("y") - spot.y).abs() < 8
+  number = label.text
   for index, tag in @tags {
-    if tag.get("class") == "key" and @tags[index + 1].text == number {
+    if @tags.get(index + 1)?.text == number and tag.get("class") == "key" {
+      expect tag.get("fill") == marker.get("fill")
+      expect (@tags[index + 3].number("y") - tag.number("cy")).abs() < 8
       return (number, @tags[index + 3].text)
     }
   }

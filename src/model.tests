@@ -358,10 +358,12 @@ fn Sample.plays_through(self, path: [Text]) -> List<Play> {
 fn Sample.first_play_through(self, path: [Text]) -> read Play { @plays[@plays_by_path[path][0]] }
 
 // The player who chooses at this position, or none for chance.
-pub fn Sample.chooser(self, path: [Text]) -> Int? {
-  @turn(@first_play_through(path).turns[path.size]).mover
-}
+pub fn Sample.chooser(self, path: [Text]) -> Int? { @turn(@step_at(path)).mover }
 
+// The position's turn is called "t" and this number.
+pub fn Sample.step_at(self, path: [Text]) -> Int { @first_play_through(path).turns[path.size] }
+
+// In the order that they're written.
 pub fn Sample.actions_at(self, path: [Text]) -> Set<Text> {
   Set.of(@plays_through(path).map(play => play.actions[path.size]))
 }
@@ -402,4 +404,10 @@ pub fn Sample.loses_to(self, path: [Text], action: Text, alternative: Text) -> B
 
 pub fn Sample.is_dimmed(self, path: [Text], action: Text) -> Bool {
   @actions_at(path).any(alternative => @loses_to(path, action, alternative))
+}
+
+// The first alternative that beats the action, as they're written at the first look-alike position.
+pub fn Sample.first_better(self, path: [Text], action: Text) -> Text? {
+  first = @look_alikes[try @knowledge(path)][0]
+  @actions_at(first).keys().first_where(alternative => @loses_to(path, action, alternative))
 }

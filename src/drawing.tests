@@ -150,6 +150,23 @@ pub fn Drawing.outlines(self) -> List<List<Spot>> {
   })
 }
 
+// Whether two of the polygon's edges cut through each other.
+pub fn crosses_itself(polygon: [Spot]) -> Bool {
+  for i, a in polygon {
+    b = polygon[(i + 1) % polygon.size]
+    for j in 0..i {
+      (c, d) = (polygon[j], polygon[j + 1])
+      if side(a, b, c) * side(a, b, d) < 0 and side(c, d, a) * side(c, d, b) < 0 { return true }
+    }
+  }
+
+  false
+}
+
+fn side(from: Spot, to: Spot, spot: Spot) -> Int {
+  ((to.x - from.x) * (spot.y - from.y) - (to.y - from.y) * (spot.x - from.x)).sign()
+}
+
 // Counts how often the polygon crosses a ray that goes right from the spot.
 pub fn is_inside(polygon: [Spot], spot: Spot) -> Bool {
   var crossings = 0

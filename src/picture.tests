@@ -1,4 +1,4 @@
-import ./drawing { Drawing, Spot, distance_to_edge, is_inside, read_svg }
+import ./drawing { Drawing, Spot, Tag, crosses_itself, distance_to_edge, is_inside, read_svg }
 import ./model
 
 // A short search is enough to shuffle the branches.
@@ -107,6 +107,7 @@ test "names can't break the markup" {
 // Lists the paths of the positions inside each outline, and expects no outline to touch a marker.
 fn enclosed(picture: Drawing) -> List<List<List<Text>>> {
   groups = picture.outlines().map(polygon => {
+    expect not crosses_itself(polygon)
     for _, spot in picture.positions { expect distance_to_edge(polygon, spot) > F64(marker_radius) }
     picture.positions.keys().filter(path => is_inside(polygon, picture.positions[path])).sorted()
   })
@@ -118,6 +119,14 @@ test "each outline surrounds exactly one of the model's groups of look-alikes" (
   sample = model.drawable(seed)
   groups = sample.look_alikes.values().filter(group => group.size > 1)
   expect enclosed(drawn(sample.source())) == groups.map(group => group.sorted()).sorted()
+}
+
+// Without the search, enclosures have far more positions to get past.
+test "so does each outline when the branches stay as they were written" (seed: Int) {
+  sample = model.drawable(seed)
+  groups = sample.look_alikes.values().filter(group => group.size > 1)
+  picture = read_svg(draw(Analysis.new(sample.source(), effort: 0)))
+  expect enclosed(picture) == groups.map(group => group.sorted()).sorted()
 }
 
 test "each outline is dashed, in the color of the player who is choosing" (seed: Int) {
@@ -181,4 +190,86 @@ test "the key says what the player has seen, and no more" {
   expect picture.key_at(picture.positions[["ace"]]) == ("1", "Ann has seen nothing")
   expect picture.key_at(picture.positions[["ace", "bet"]])
     == ("2", "Bob has seen a card (chance), then bet (Ann)")
+}
+
+test "no outline is painted over a branch, and no branch over a position" (seed: Int) {
+  picture = drawn(model.drawable(seed).source())
+  last_outline = picture.with_class("enclosure").last()?.order else 0
+  first_marker = picture.with_class("position")[0].order
+  branches = picture.branches.values().sorted_by(branch => branch.line.order)
+  expect branches.all(branch => last_outline < branch.line.order < first_marker)
+
+  // Branches share their first stretch of line, which mustn't look dimmed.
+  expect branches.map(branch => not branch.is_dimmed).is_sorted()
+}
+
+// The room that something takes, from the page's corner.
+data Area { left: Int, top: Int, right: Int, bottom: Int }
+
+fn Area.overlaps(self, other: Area) -> Bool {
+  @left < other.right and other.left < @right and @top < other.bottom and other.top < @bottom
+}
+
+fn Area.contains(self, other: Area) -> Bool {
+  @left <= other.left and other.right <= @right and @top <= other.top and other.bottom <= @bottom
+}
+
+// A circle's area, or a line of text's. A marker's white number is part of its circle.
+fn area_of(tag: Tag) -> Area? {
+  var area = Area { left: 0, top: 0, right: 0, bottom: 0 }
+  if tag.source.starts_with("circle ") {
+    (x, y, radius) = (tag.number("cx"), tag.number("cy"), tag.number("r"))
+    area = Area { left: x - radius, top: y - radius, right: x + radius, bottom: y + radius }
+  } else if tag.source.starts_with("text ") and tag.get("fill") != "white" {
+    font = Font.all.first_where(font => "{font.size}" == tag.style("font-size"))
+      else panic("{tag.source} has no font")
+    (x, y, width) = (tag.get("x").to_int() else 0, tag.number("y"), font.width(tag.text))
+    left = if tag.style("text-anchor") == "end" { x - width } else { x }
+    area = Area { left, top: y - font.size * 3 / 4, right: left + width, bottom: y + font.size / 4 }
+  } else {
+    return none
+  }
+
+  shift = tag.style("transform").trim_prefix("translate(").trim_suffix(")")
+  [dx, dy] = shift.words().filter_map(word => word.to_int()) else return area
+  Area {
+    left: area.left + dx,
+    top: area.top + dy,
+    right: area.right + dx,
+    bottom: area.bottom + dy,
+  }
+}
+
+fn expect_legible(picture: Drawing) {
+  svg = picture.tags[0]
+  page = Area { left: 0, top: 0, right: svg.number("width"), bottom: svg.number("height") }
+  expect svg.get("viewBox") == "0 0 {page.right} {page.bottom}"
+  areas = picture.tags.filter_map(area_of).sorted_by(area => area.top)
+  for index, area in areas {
+    expect page.contains(area)
+    for other in areas[index + 1..] {
+      if other.top >= area.bottom { break }
+      expect not area.overlaps(other)
+    }
+  }
+}
+
+test "all the words and markers are on the page, and none overlap" (seed: Int) {
+  expect_legible(drawn(model.drawable(seed).source()))
+}
+
+test "there's room for any one name to be very long" {
+  long = each("TITLE", "ANN", "TURN", "WORSE", "BETTER", "DISGUISE", "1000")
+  source = """
+    title TITLE
+    players ANN, Bob
+    turn TURN: ANN
+      WORSE, BETTER: seen by Bob as DISGUISE
+    turn reply: Bob
+      call: seen by nobody
+    score 0, 0 if TURN is WORSE
+    score 1, 1000
+    """
+  longer = if long == "1000" { "8000000000000.000001" } else { long.repeat(30) }
+  expect_legible(drawn(source.replace(long, longer)))
 }

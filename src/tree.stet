@@ -1,4 +1,6 @@
 // Unfolds a game into every way that it can be played.
+part proofs/tree
+
 import ./game { Game, Mistake, Move, Mover, Score, Turn }
 
 // The first position is the root, and each position comes before those that it leads to.
@@ -18,19 +20,64 @@ pub fn Position.offers(self, action: Str) -> Bool {
   @branches.any(branch => branch.action == action)
 }
 
+// Whether some path of branches goes from `target` to this ending. It doesn't look at their ranges.
+pub spec fn leads_to(tree: Tree, target: Target, ending: Int) -> Bool {
+  match target {
+    :ending(found) => found == ending
+    :position(position) => is_below(tree, position, ending)
+  }
+}
+
+spec fn is_below(tree: Tree, position: Int, ending: Int) -> Bool {
+  decreases tree.positions.size - position
+
+  found = tree.positions.get(position) else return false
+  any branch in found.branches {
+    match branch.target {
+      :ending(last) => last == ending
+      :position(next) => next > position and is_below(tree, next, ending)
+    }
+  }
+}
+
+// Whether each branch's range has all the endings that it leads to, no others, and at least one.
+pub spec fn has_true_ranges(tree: Tree) -> Bool {
+  every position in tree.positions {
+    every branch in position.branches {
+      branch.first_ending < branch.end_ending <= tree.endings.size
+        and every ending in 0..tree.endings.size {
+          leads_to(tree, branch.target, ending)
+            == (branch.first_ending <= ending < branch.end_ending)
+        }
+    }
+  }
+}
+
 pub fn unfold(game: Game) -> Tree {
+  claim if succeeds { has_true_ranges(result) }
+
   var tree = Tree { positions: [], endings: [] }
   _ = tree.grow(game, 0, [])
   if tree.positions.is_empty() {
     fail Mistake { line: none, message: "the game ends before anyone has a turn" }
   }
 
+  proof ranges_are_true(tree)
   tree
 }
 
 // Adds all that can follow `past`, from the first step that applies, and returns where it starts.
 fn Tree.grow(edit self, game: Game, first_step: Int, past: [Frozen<Move>]) -> Target {
+  claim if succeeds { only_adds(old self, self) }
+  claim if succeeds and result is :position(position) { position == old @positions.size }
+  claim if succeeds { spans(self, result, old @endings.size, @endings.size) }
+  claim if succeeds {
+    every position in old @positions.size..@positions.size { are_side_by_side(self, position) }
+  }
+
   for step in first_step..game.steps.size {
+    invariant identical(self, old self)
+
     match game.steps[step] {
       :payoff(payoff) => if payoff.condition.holds(past) {
         @endings.push(Ending { step, scores: payoff.scores })
@@ -39,7 +86,18 @@ fn Tree.grow(edit self, game: Game, first_step: Int, past: [Frozen<Move>]) -> Ta
       :turn(turn) => if turn.condition.holds(past) {
         position = @positions.size
         @positions.push(Position { step, mover: turn.mover, past, branches: [] })
-        for move in available_moves(turn, past) {
+        for index, move in available_moves(turn, past) {
+          invariant only_adds(old self, self) and position < @positions.size
+          invariant @positions[position].branches.size == index
+          invariant are_side_by_side(self, position)
+          invariant if index == 0 {
+            @endings.size == old @endings.size
+          } else {
+            spans(self, :position(position), old @endings.size, @endings.size)
+          }
+
+          invariant every later in position + 1..@positions.size { are_side_by_side(self, later) }
+
           first_ending = @endings.size
           target = @grow(game, step + 1, past + [move])
           branch = Branch { action: move.action, target, first_ending, end_ending: @endings.size }
@@ -55,6 +113,8 @@ fn Tree.grow(edit self, game: Game, first_step: Int, past: [Frozen<Move>]) -> Ta
 }
 
 fn available_moves(turn: Turn, past: [Frozen<Move>]) -> List<Frozen<Move>> {
+  claim if succeeds { result.size > 0 }
+
   var moves = List<Frozen<Move>>(), actions = Set<Text>()
   for offer in turn.offers {
     if not offer.condition.holds(past) { continue }

@@ -40,7 +40,22 @@ pub fn Step.line(self) -> Int {
 
 pub fn Condition.always() -> Condition { Condition { alternatives: [[]] } }
 
+// What a condition means. A turn that was skipped has no move, so it `is not` any action.
+pub spec fn is_met(condition: Condition, past: [Frozen<Move>]) -> Bool {
+  any tests in condition.alternatives {
+    every test in tests {
+      if test.is_negated {
+        every move in past { move.turn != test.turn or not test.actions.has(move.action) }
+      } else {
+        any move in past { move.turn == test.turn and test.actions.has(move.action) }
+      }
+    }
+  }
+}
+
 pub fn Condition.holds(self, past: [Frozen<Move>]) -> Bool {
+  claim result == is_met(self, past)
+
   @alternatives.any(tests => tests.all(test => test.passes(past)))
 }
 

@@ -1,7 +1,7 @@
 // Unfolds a game into every way that it can be played.
 part proofs/tree
 
-import ./game { Game, Mistake, Move, Mover, Score, Turn }
+import ./game { Game, Mistake, Move, Mover, Score, Step, Turn, is_met }
 
 // The first position is the root, and each position comes before those that it leads to.
 pub data Tree { positions: List<Position>, endings: List<Ending> }
@@ -53,7 +53,80 @@ pub spec fn has_true_ranges(tree: Tree) -> Bool {
   }
 }
 
+spec fn applies(step: Step, past: [Frozen<Move>]) -> Bool {
+  match step {
+    :turn(turn) => is_met(turn.condition, past)
+    :payoff(payoff) => is_met(payoff.condition, past)
+  }
+}
+
+// Whether play that goes down the file from `first_step` stops at `step`.
+spec fn stops_at(game: Game, first_step: Int, past: [Frozen<Move>], step: Int) -> Bool {
+  0 <= first_step <= step < game.steps.size
+    and applies(game.steps[step], past)
+    and every skipped in first_step..step { not applies(game.steps[skipped], past) }
+}
+
+// Whether the target is the turn or the score that comes next after these moves.
+spec fn comes_next(
+  game: Game,
+  tree: Tree,
+  first_step: Int,
+  past: [Frozen<Move>],
+  target: Target,
+) -> Bool {
+  match target {
+    :position(index) => tree.positions.get(index) is some(position)
+      and stops_at(game, first_step, past, position.step)
+      and identical(position.past, past)
+    :ending(index) => tree.endings.get(index) is some(ending)
+      and stops_at(game, first_step, past, ending.step)
+      and game.steps[ending.step] is :payoff(payoff)
+      and ending.scores == payoff.scores
+  }
+}
+
+pub spec fn has_distinct_actions(position: Position) -> Bool {
+  every j in 0..position.branches.size {
+    every i in 0..j { position.branches[i].action != position.branches[j].action }
+  }
+}
+
+// Whether the position has one branch for each available action, which leads to what comes next.
+spec fn follows_turn(game: Game, tree: Tree, position: Position) -> Bool {
+  some(:turn(turn)) = game.steps.get(position.step) else return false
+  position.mover == turn.mover
+    and has_distinct_actions(position)
+    and (every branch in position.branches {
+      any offer in turn.offers {
+        is_met(offer.condition, position.past) and offer.move.action == branch.action
+      }
+    })
+    and every offer in turn.offers {
+      if is_met(offer.condition, position.past) {
+        any branch in position.branches {
+          branch.action == offer.move.action
+            and comes_next(
+              game,
+              tree,
+              position.step + 1,
+              position.past + [offer.move],
+              branch.target,
+            )
+        }
+      }
+    }
+}
+
+// Whether following branches from the root is the same as playing the game. That holds in any
+// order.
+pub spec fn is_unfolding(game: Game, tree: Tree) -> Bool {
+  comes_next(game, tree, 0, [], :position(0))
+    and every position in tree.positions { follows_turn(game, tree, position) }
+}
+
 pub fn unfold(game: Game) -> Tree {
+  claim if succeeds { is_unfolding(game, result) }
   claim if succeeds { has_true_ranges(result) }
 
   var tree = Tree { positions: [], endings: [] }
@@ -67,8 +140,16 @@ pub fn unfold(game: Game) -> Tree {
 }
 
 // Adds all that can follow `past`, from the first step that applies, and returns where it starts.
-fn Tree.grow(edit self, game: Game, first_step: Int, past: [Frozen<Move>]) -> Target {
+fn Tree.grow(edit self, game: Game, first_step: Size, past: [Frozen<Move>]) -> Target {
   claim if succeeds { only_adds(old self, self) }
+  claim if succeeds { comes_next(game, self, first_step, past, result) }
+  claim if succeeds and result is :ending(_) { @positions.size == old @positions.size }
+  claim if succeeds {
+    every position in old @positions.size..@positions.size {
+      follows_turn(game, self, @positions[position])
+    }
+  }
+
   claim if succeeds and result is :position(position) { position == old @positions.size }
   claim if succeeds { spans(self, result, old @endings.size, @endings.size) }
   claim if succeeds {
@@ -77,6 +158,7 @@ fn Tree.grow(edit self, game: Game, first_step: Int, past: [Frozen<Move>]) -> Ta
 
   for step in first_step..game.steps.size {
     invariant identical(self, old self)
+    invariant every skipped in first_step..step { not applies(game.steps[skipped], past) }
 
     match game.steps[step] {
       :payoff(payoff) => if payoff.condition.holds(past) {
@@ -86,9 +168,21 @@ fn Tree.grow(edit self, game: Game, first_step: Int, past: [Frozen<Move>]) -> Ta
       :turn(turn) => if turn.condition.holds(past) {
         position = @positions.size
         @positions.push(Position { step, mover: turn.mover, past, branches: [] })
-        for index, move in available_moves(turn, past) {
+        moves = available_moves(turn, past)
+        for index, move in moves {
           invariant only_adds(old self, self) and position < @positions.size
           invariant @positions[position].branches.size == index
+          invariant @positions[position].step == step and @positions[position].mover == turn.mover
+          invariant identical(@positions[position].past, past)
+          invariant every at, branch in @positions[position].branches {
+            branch.action == moves[at].action
+              and comes_next(game, self, step + 1, past + [moves[at]], branch.target)
+          }
+
+          invariant every later in position + 1..@positions.size {
+            follows_turn(game, self, @positions[later])
+          }
+
           invariant are_side_by_side(self, position)
           invariant if index == 0 {
             @endings.size == old @endings.size
@@ -113,7 +207,7 @@ fn Tree.grow(edit self, game: Game, first_step: Int, past: [Frozen<Move>]) -> Ta
 }
 
 fn available_moves(turn: Turn, past: [Frozen<Move>]) -> List<Frozen<Move>> {
-  claim if succeeds { result.size > 0 }
+  claim if succeeds { result.size > 0 and are_available(result, turn, past) }
 
   var moves = List<Frozen<Move>>(), actions = Set<Text>()
   for offer in turn.offers {

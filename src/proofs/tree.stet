@@ -80,3 +80,20 @@ proof fn ranges_are_true(tree: Tree) {
     }
   }
 }
+
+// Whether these are just the moves that the turn offers after `past`, with no action twice.
+spec fn are_available(moves: [Frozen<Move>], turn: Turn, past: [Frozen<Move>]) -> Bool {
+  (every move in moves {
+    any offer in turn.offers {
+      is_met(offer.condition, past) and identical(offer.move, move)
+    }
+  })
+    and (every offer in turn.offers {
+      if is_met(offer.condition, past) {
+        any move in moves { identical(offer.move, move) }
+      }
+    })
+    and every j in 0..moves.size {
+      every i in 0..j { moves[i].action != moves[j].action }
+    }
+}

@@ -29,7 +29,21 @@ data Change { position: Size, kind: Kind, first: Size, last: Size }
 // `journal` has the changes that were made since the best order so far.
 type Search { cost: Cost, journal: List<Change>, trials_left: Int }
 
+// Whether the trees differ only in the order of each position's branches.
+pub spec fn is_reordering(before: Tree, after: Tree) -> Bool {
+  identical(after.endings, before.endings)
+    and after.positions.size == before.positions.size
+    and every index, position in after.positions {
+      position.step == before.positions[index].step
+        and position.mover == before.positions[index].mover
+        and identical(position.past, before.positions[index].past)
+        and is_permutation(position.branches, before.positions[index].branches)
+    }
+}
+
 pub fn improve(edit tree: Tree, enclosures: [Enclosure], effort: Int = usual_effort) {
+  claim is_reordering(old tree, tree)
+
   shared = enclosures.filter(enclosure => enclosure.members.size > 1)
   if shared.is_empty() { return }
 
@@ -64,6 +78,8 @@ pub fn improve(edit tree: Tree, enclosures: [Enclosure], effort: Int = usual_eff
 }
 
 fn Search.descend(edit self, edit tree: Tree, shared: [Enclosure]) {
+  claim is_reordering(old tree, tree)
+
   loop {
     before = @cost
     for position in 0..tree.positions.size {
@@ -84,6 +100,8 @@ fn Search.descend(edit self, edit tree: Tree, shared: [Enclosure]) {
 }
 
 fn Search.try_change(edit self, edit tree: Tree, shared: [Enclosure], change: Change) {
+  claim is_reordering(old tree, tree)
+
   @trials_left -= 1
   apply(edit tree, change)
   cost = cost_of(tree, shared)
@@ -112,6 +130,8 @@ fn Change.inverse(self) -> Change {
 }
 
 fn apply(edit tree: Tree, change: Change) {
+  claim is_reordering(old tree, tree)
+
   edit branches = tree.positions[change.position].branches
   match change.kind {
     :first_to_last => for at in change.first..change.last { branches.swap(at, at + 1) }

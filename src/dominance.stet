@@ -1,7 +1,7 @@
 // Finds the actions that are always worse than an alternative.
 import ./enclosures { Enclosure }
 import ./game { Score }
-import ./tree { Branch, Tree }
+import ./tree { Position, Tree, has_distinct_actions, has_true_ranges, leads_to }
 
 // `action` loses to `alternative` at each of an enclosure's positions, whatever happens next.
 pub data Verdict { action: Text, alternative: Text }
@@ -9,41 +9,74 @@ pub data Verdict { action: Text, alternative: Text }
 // The least and the most that a player can score after an action at one position.
 data Spread { worst: Score, best: Score }
 
-// The player's scores in all the endings that can follow this action at this position.
-spec fn outcomes(tree: Tree, position: Int, action: Str, player: Int) -> [Score] {
-  found = tree.positions.get(position) else return []
-  branch = found.branches.first_where(branch => branch.action == action) else return []
-  if not (branch.first_ending <= branch.end_ending <= tree.endings.size) { return [] }
-  tree.endings[branch.first_ending..branch.end_ending].map(
-    ending => ending.scores.get(player) else 0
-  )
+// Whether this ending can follow this action at this position.
+pub spec fn can_follow(tree: Tree, position: Int, action: Str, ending: Int) -> Bool {
+  found = tree.positions.get(position) else return false
+  any branch in found.branches {
+    branch.action == action and leads_to(tree, branch.target, ending)
+  }
 }
 
-spec fn is_spread_of(spread: Spread, scores: [Score]) -> Bool {
-  scores.has(spread.worst)
-    and scores.has(spread.best)
-    and every score in scores { spread.worst <= score <= spread.best }
+pub spec fn score_at(tree: Tree, ending: Int, player: Int) -> Score {
+  found = tree.endings.get(ending) else return 0
+  found.scores.get(player) else 0
+}
+
+// The designer's meaning, with no bests or worsts: whatever happens next, `alternative` scores
+// more.
+pub spec fn loses_at(
+  tree: Tree,
+  position: Int,
+  player: Int,
+  action: Str,
+  alternative: Str,
+) -> Bool {
+  every ending in 0..tree.endings.size {
+    every other in 0..tree.endings.size {
+      if can_follow(tree, position, action, ending)
+          and can_follow(tree, position, alternative, other) {
+        score_at(tree, ending, player) < score_at(tree, other, player)
+      }
+    }
+  }
+}
+
+// The same, wherever in the enclosure the player really is.
+pub spec fn loses_to(tree: Tree, enclosure: Enclosure, action: Str, alternative: Str) -> Bool {
+  every member in enclosure.members {
+    loses_at(tree, member, enclosure.view.player, action, alternative)
+  }
+}
+
+// Whether an action's name and its branch's range are enough to find the endings that follow it.
+spec fn is_searchable(tree: Tree) -> Bool {
+  has_true_ranges(tree) and every position in tree.positions { has_distinct_actions(position) }
+}
+
+spec fn is_spread_of(spread: Spread, tree: Tree, position: Int, action: Str, player: Int) -> Bool {
+  (any ending in 0..tree.endings.size {
+    can_follow(tree, position, action, ending) and score_at(tree, ending, player) == spread.worst
+  })
+    and (any ending in 0..tree.endings.size {
+      can_follow(tree, position, action, ending) and score_at(tree, ending, player) == spread.best
+    })
+    and every ending in 0..tree.endings.size {
+      if can_follow(tree, position, action, ending) {
+        spread.worst <= score_at(tree, ending, player) <= spread.best
+      }
+    }
 }
 
 spec fn are_spreads_of(spreads: [Spread], tree: Tree, enclosure: Enclosure, action: Str) -> Bool {
   spreads.size == enclosure.members.size and every at, member in enclosure.members {
-    is_spread_of(spreads[at], outcomes(tree, member, action, enclosure.view.player))
-  }
-}
-
-// The designer's meaning, with no bests or worsts: wherever in the enclosure the player really is,
-// and whatever happens next, `alternative` scores more.
-spec fn loses_to(tree: Tree, enclosure: Enclosure, action: Str, alternative: Str) -> Bool {
-  every member in enclosure.members {
-    every score in outcomes(tree, member, action, enclosure.view.player) {
-      every other in outcomes(tree, member, alternative, enclosure.view.player) { score < other }
-    }
+    is_spread_of(spreads[at], tree, member, action, enclosure.view.player)
   }
 }
 
 // Returns a verdict for each action that should be dimmed, with the first alternative that beats
 // it.
 pub fn verdicts(tree: Tree, enclosure: Enclosure) -> List<Verdict> {
+  proved require is_searchable(tree)
   spec offered = tree.positions[enclosure.members[0]].branches
   claim every verdict in result {
     loses_to(tree, enclosure, verdict.action, verdict.alternative)
@@ -92,13 +125,15 @@ fn always_loses(action: [Spread], alternative: [Spread]) -> Bool {
 }
 
 fn spreads_of(tree: Tree, enclosure: Enclosure, action: Str) -> List<Spread> {
+  proved require is_searchable(tree)
   claim are_spreads_of(result, tree, enclosure, action)
 
   enclosure.members.map(member => spread_after(tree, member, action, enclosure.view.player))
 }
 
 fn spread_after(tree: Tree, position: Size, action: Str, player: Size) -> Spread {
-  claim is_spread_of(result, outcomes(tree, position, action, player))
+  proved require is_searchable(tree)
+  claim is_spread_of(result, tree, position, action, player)
 
   branch = tree.positions[position].branches.first_where(branch => branch.action == action)
     else panic("an enclosure's positions offer the same actions")

@@ -1,21 +1,57 @@
 // All that's known about a game, apart from where it goes on the page.
-import ./dominance { Verdict }
-import ./enclosures { Enclosure }
-import ./game { Game }
-import ./order
-import ./parse
-import ./tree { Tree, unfold }
+part proofs/analysis
 
-pub data Analysis {
-  game: Game,
-  tree: Tree,
-  enclosures: List<Enclosure>,
-  verdicts: List<List<Verdict>>,  // for each enclosure
-  enclosure_of: Map<Int, Size>,   // for each position where a player chooses
+import ./dominance { Verdict, are_verdicts_of, can_follow, loses_at, loses_to }
+import ./enclosures { Enclosure, is_consistent, is_grouping, view_at }
+import ./game { Game }
+import ./order { is_reordering }
+import ./parse
+import ./tree { Target, Tree, has_distinct_actions, is_below, is_unfolding, leads_to, unfold }
+
+// The claims are about the tree as it's drawn, after its branches have been reordered.
+pub type Analysis {
+  pub readonly game: Game,
+  pub readonly tree: Tree,
+  pub readonly enclosures: List<Enclosure>,
+  verdicts: List<List<Verdict>>,              // for each enclosure
+  pub readonly enclosure_of: Map<Int, Size>,  // for each position where a player chooses
+}
+  claim is_unfolding(@game, @tree)
+  claim is_grouping(@enclosures, @tree.positions) and is_consistent(@tree.positions)
+  claim is_index_of(@enclosure_of, @enclosures)
+  claim @verdicts.size == @enclosures.size and every index, enclosure in @enclosures {
+    are_verdicts_of(@verdicts[index], @tree, enclosure)
+  }
+
+// Whether the map has just the enclosures' members, each with the enclosure that it's in.
+spec fn is_index_of(enclosure_of: Map<Int, Size>, enclosures: [Enclosure]) -> Bool {
+  (every position, index in enclosure_of {
+    index < enclosures.size and any member in enclosures[index].members { member == position }
+  })
+    and every enclosure in enclosures {
+      every member in enclosure.members { enclosure_of.has(member) }
+    }
+}
+
+// The rule for dimming, with no enclosures or verdicts: the action loses to the alternative at this
+// position, and at every other that looks the same to the player who is choosing.
+spec fn always_loses(tree: Tree, position: Int, action: Str, alternative: Str) -> Bool {
+  here = tree.positions.get(position) else return false
+  view = view_at(here) else return false
+  here.offers(action) and here.offers(alternative) and every index, other in tree.positions {
+    if view_at(other) == view { loses_at(tree, index, view.player, action, alternative) }
+  }
 }
 
 // `effort` bounds the search for a good order of branches.
 pub fn Analysis.new(source: Str, effort: Int = order.usual_effort) -> Analysis {
+  claim if parse.game(source) returns game and unfold(game) returns written {
+    succeeds == is_consistent(written.positions)
+      and if succeeds {
+        identical(result.game, game) and is_reordering(written, result.tree)
+      }
+  }
+
   game = parse.game(source)
   var tree = unfold(game)
   found = enclosures.find(game, tree.positions)
@@ -25,13 +61,35 @@ pub fn Analysis.new(source: Str, effort: Int = order.usual_effort) -> Analysis {
     for member in enclosure.members { enclosure_of[member] = index }
   }
 
+  spec written = tree
   order.improve(edit tree, found, effort)
+  proof reordering_keeps_unfolding(game, written, tree)
+  proof reordering_keeps_enclosures(written, tree, found)
+  prove every index, enclosure in found { are_verdicts_of(verdicts[index], tree, enclosure) } by {
+    reordering_keeps_verdicts(written, tree, enclosure, verdicts[index])
+  }
+
   Analysis { game, tree, enclosures: found, verdicts, enclosure_of }
 }
 
 // The alternative that this action always loses to, if it's dimmed.
 pub fn Analysis.better_than(self, position: Size, action: Str) -> Text? {
+  claim if result is some(alternative) { always_loses(@tree, position, action, alternative) }
+  claim if result is none {
+    every alternative: Text { not always_loses(@tree, position, action, alternative) }
+  }
+
   enclosure = try @enclosure_of.get(position)
+  spec first = @tree.positions[@enclosures[enclosure].members[0]]
+  prove every alternative: Text {
+    always_loses(@tree, position, action, alternative)
+      == (first.offers(action)
+        and first.offers(alternative)
+        and loses_to(@tree, @enclosures[enclosure], action, alternative))
+  } by {
+    enclosure_decides(@tree, @enclosures, enclosure, position, action, alternative)
+  }
+
   @verdicts[enclosure].first_where(verdict => verdict.action == action)?.alternative
 }
 

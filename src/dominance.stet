@@ -73,29 +73,39 @@ spec fn are_spreads_of(spreads: [Spread], tree: Tree, enclosure: Enclosure, acti
   }
 }
 
+// Whether the verdict is about two of the enclosure's actions, and the one does lose to the other.
+spec fn is_true(verdict: Verdict, tree: Tree, enclosure: Enclosure) -> Bool {
+  first = tree.positions.get(enclosure.members.first() else -1) else return false
+  first.offers(verdict.action)
+    and first.offers(verdict.alternative)
+    and verdict.action != verdict.alternative
+    and loses_to(tree, enclosure, verdict.action, verdict.alternative)
+}
+
+// Whether the verdicts are all true, and there's one for each action that loses to another.
+pub spec fn are_verdicts_of(verdicts: [Verdict], tree: Tree, enclosure: Enclosure) -> Bool {
+  first = tree.positions.get(enclosure.members.first() else -1) else return false
+  (every verdict in verdicts { is_true(verdict, tree, enclosure) })
+    and every branch in first.branches {
+      every other in first.branches {
+        if loses_to(tree, enclosure, branch.action, other.action) {
+          any verdict in verdicts { verdict.action == branch.action }
+        }
+      }
+    }
+}
+
 // Returns a verdict for each action that should be dimmed, with the first alternative that beats
 // it.
 pub fn verdicts(tree: Tree, enclosure: Enclosure) -> List<Verdict> {
   proved require is_searchable(tree)
-  spec offered = tree.positions[enclosure.members[0]].branches
-  claim every verdict in result {
-    loses_to(tree, enclosure, verdict.action, verdict.alternative)
-      and verdict.action != verdict.alternative
-      and any branch in offered { branch.action == verdict.alternative }
-  }
-
-  claim every branch in offered {
-    every other in offered {
-      if loses_to(tree, enclosure, branch.action, other.action) {
-        any verdict in result { verdict.action == branch.action }
-      }
-    }
-  }
+  claim are_verdicts_of(result, tree, enclosure)
 
   actions = tree.positions[enclosure.members[0]].branches.map(branch => branch.action)
   spreads = actions.map(action => spreads_of(tree, enclosure, action))
   var verdicts = List<Verdict>()
   for index, action in actions {
+    invariant every verdict in verdicts { is_true(verdict, tree, enclosure) }
     invariant every done in 0..index {
       every other in 0..actions.size {
         if loses_to(tree, enclosure, actions[done], actions[other]) {
@@ -105,6 +115,9 @@ pub fn verdicts(tree: Tree, enclosure: Enclosure) -> List<Verdict> {
     }
 
     if spreads.find_where(other => always_loses(spreads[index], other)) is some(better) {
+      prove loses_to(tree, enclosure, action, actions[better])
+      prove spreads[index][0].worst <= spreads[index][0].best
+      prove action != actions[better]
       verdicts.push(Verdict { action, alternative: actions[better] })
     }
   }

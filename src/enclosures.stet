@@ -29,7 +29,7 @@ fn sighting(player: Size, move: Move) -> Sighting? {
   Sighting { mover: move.mover, action: try move.seen_as.get(player) }
 }
 
-fn view_at(position: Position) -> View? {
+pub fn view_at(position: Position) -> View? {
   claim (result is none) == (position.mover is :chance)
   claim if result is some(view) {
     position.mover == :player(view.player)
@@ -41,7 +41,7 @@ fn view_at(position: Position) -> View? {
 }
 
 // Whether each enclosure has just the positions with its view, and each view has one enclosure.
-spec fn is_grouping(enclosures: [Enclosure], positions: [Position]) -> Bool {
+pub spec fn is_grouping(enclosures: [Enclosure], positions: [Position]) -> Bool {
   (every enclosure in enclosures {
     enclosure.members.size > 0 and every member in enclosure.members {
       member < positions.size and view_at(positions[member]) == enclosure.view
@@ -62,7 +62,7 @@ spec fn actions_match(first: Position, second: Position) -> Bool {
 }
 
 // Whether any two positions that look the same offer the same actions.
-spec fn is_consistent(positions: [Position]) -> Bool {
+pub spec fn is_consistent(positions: [Position]) -> Bool {
   every i in 0..positions.size {
     every j in 0..positions.size {
       if view_at(positions[i]) is not none and view_at(positions[i]) == view_at(positions[j]) {

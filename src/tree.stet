@@ -28,7 +28,7 @@ pub spec fn leads_to(tree: Tree, target: Target, ending: Int) -> Bool {
   }
 }
 
-spec fn is_below(tree: Tree, position: Int, ending: Int) -> Bool {
+pub spec fn is_below(tree: Tree, position: Int, ending: Int) -> Bool {
   decreases tree.positions.size - position
 
   found = tree.positions.get(position) else return false

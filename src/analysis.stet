@@ -1,12 +1,15 @@
 // All that's known about a game, apart from where it goes on the page.
 part proofs/analysis
 
-import ./dominance { Verdict, are_verdicts_of, can_follow, loses_at, loses_to }
+import ./dominance { Verdict, are_verdicts_of, can_follow, loses_at, loses_to, score_at }
 import ./enclosures { Enclosure, is_consistent, is_grouping, view_at }
 import ./game { Game }
 import ./order { is_reordering }
 import ./parse
-import ./tree { Target, Tree, has_distinct_actions, is_below, is_unfolding, leads_to, unfold }
+import ./tree {
+  Target, Tree, has_distinct_actions, has_no_strays, has_true_ranges, is_below, is_unfolding,
+  leads_to, unfold,
+}
 
 // The claims are about the tree as it's drawn, after its branches have been reordered.
 pub type Analysis {
@@ -16,7 +19,7 @@ pub type Analysis {
   verdicts: List<List<Verdict>>,              // for each enclosure
   pub readonly enclosure_of: Map<Int, Size>,  // for each position where a player chooses
 }
-  claim is_unfolding(@game, @tree)
+  claim is_unfolding(@game, @tree) and has_no_strays(@tree) and has_true_ranges(@tree)
   claim is_grouping(@enclosures, @tree.positions) and is_consistent(@tree.positions)
   claim is_index_of(@enclosure_of, @enclosures)
   claim @verdicts.size == @enclosures.size and every index, enclosure in @enclosures {
@@ -64,6 +67,7 @@ pub fn Analysis.new(source: Str, effort: Int = order.usual_effort) -> Analysis {
   spec written = tree
   order.improve(edit tree, found, effort)
   proof reordering_keeps_unfolding(game, written, tree)
+  proof reordering_keeps_ranges(written, tree)
   proof reordering_keeps_enclosures(written, tree, found)
   prove every index, enclosure in found { are_verdicts_of(verdicts[index], tree, enclosure) } by {
     reordering_keeps_verdicts(written, tree, enclosure, verdicts[index])
@@ -91,6 +95,29 @@ pub fn Analysis.better_than(self, position: Size, action: Str) -> Text? {
   }
 
   @verdicts[enclosure].first_where(verdict => verdict.action == action)?.alternative
+}
+
+// However the scores fall, a player is never told that all of their actions are bad.
+pub proof fn leaves_a_choice(analysis: Analysis, position: Size) {
+  require position < analysis.tree.positions.size
+
+  spec here = analysis.tree.positions[position]
+  claim any branch in here.branches { analysis.better_than(position, branch.action) is none }
+
+  // No alternative can beat the action whose first ending scores the most.
+  spec player = view_at(here)?.player else 0
+  if here.branches.max_by(branch => score_at(analysis.tree, branch.first_ending, player))
+      is some(best) {
+    prove every other in here.branches {
+      can_follow(analysis.tree, position, other.action, other.first_ending)
+    }
+
+    prove every other in here.branches {
+      not loses_at(analysis.tree, position, player, best.action, other.action)
+    }
+
+    prove analysis.better_than(position, best.action) is none
+  }
 }
 
 // The lines of the turns and scores that no play reaches, as when an earlier score always applies.

@@ -96,6 +96,7 @@ pub spec fn has_distinct_actions(position: Position) -> Bool {
 spec fn follows_turn(game: Game, tree: Tree, position: Position) -> Bool {
   some(:turn(turn)) = game.steps.get(position.step) else return false
   position.mover == turn.mover
+    and position.branches.size > 0
     and has_distinct_actions(position)
     and (every branch in position.branches {
       any offer in turn.offers {
@@ -118,6 +119,14 @@ spec fn follows_turn(game: Game, tree: Tree, position: Position) -> Bool {
     }
 }
 
+// Whether a branch of one of the positions from `first` up to `end` goes to this target.
+spec fn has_parent(tree: Tree, first: Int, end: Int, target: Target) -> Bool {
+  any parent in first..end {
+    tree.positions.get(parent) is some(position)
+      and any branch in position.branches { branch.target == target }
+  }
+}
+
 // Whether following branches from the root is the same as playing the game. That holds in any
 // order.
 pub spec fn is_unfolding(game: Game, tree: Tree) -> Bool {
@@ -125,8 +134,16 @@ pub spec fn is_unfolding(game: Game, tree: Tree) -> Bool {
     and every position in tree.positions { follows_turn(game, tree, position) }
 }
 
+// Whether all that's in the tree can be reached from the root.
+pub spec fn has_no_strays(tree: Tree) -> Bool {
+  (every index in 1..tree.positions.size { has_parent(tree, 0, index, :position(index)) })
+    and every index in 0..tree.endings.size {
+      has_parent(tree, 0, tree.positions.size, :ending(index))
+    }
+}
+
 pub fn unfold(game: Game) -> Tree {
-  claim if succeeds { is_unfolding(game, result) }
+  claim if succeeds { is_unfolding(game, result) and has_no_strays(result) }
   claim if succeeds { has_true_ranges(result) }
 
   var tree = Tree { positions: [], endings: [] }
@@ -143,6 +160,10 @@ pub fn unfold(game: Game) -> Tree {
 fn Tree.grow(edit self, game: Game, first_step: Size, past: [Frozen<Move>]) -> Target {
   claim if succeeds { only_adds(old self, self) }
   claim if succeeds { comes_next(game, self, first_step, past, result) }
+  claim if succeeds and result is :position(position) {
+    all_descend_from(self, position, old @endings.size)
+  }
+
   claim if succeeds and result is :ending(_) { @positions.size == old @positions.size }
   claim if succeeds {
     every position in old @positions.size..@positions.size {
@@ -184,6 +205,7 @@ fn Tree.grow(edit self, game: Game, first_step: Size, past: [Frozen<Move>]) -> T
           }
 
           invariant are_side_by_side(self, position)
+          invariant all_descend_from(self, position, old @endings.size)
           invariant if index == 0 {
             @endings.size == old @endings.size
           } else {

@@ -52,6 +52,20 @@ proof fn same_endings_below(before: Tree, after: Tree, position: Int, ending: In
   }
 }
 
+proof fn reordering_keeps_ranges(before: Tree, after: Tree) {
+  require is_reordering(before, after), has_true_ranges(before), has_no_strays(before)
+  claim has_true_ranges(after) and has_no_strays(after)
+
+  reordering_keeps_branches(before, after)
+  prove every next in 0..before.positions.size {
+    every ending in 0..before.endings.size {
+      is_below(after, next, ending) == is_below(before, next, ending)
+    }
+  } by {
+    same_endings_below(before, after, next, ending)
+  }
+}
+
 proof fn same_endings_follow(before: Tree, after: Tree, position: Int, action: Str, ending: Int) {
   require have_same_branches(before, after)
   claim can_follow(after, position, action, ending) == can_follow(before, position, action, ending)

@@ -97,3 +97,11 @@ spec fn are_available(moves: [Frozen<Move>], turn: Turn, past: [Frozen<Move>]) -
       every i in 0..j { moves[i].action != moves[j].action }
     }
 }
+
+// Whether each position after `top`, and each ending from `first_ending` on, is somewhere below it.
+spec fn all_descend_from(tree: Tree, top: Size, first_ending: Size) -> Bool {
+  (every index in top + 1..tree.positions.size { has_parent(tree, top, index, :position(index)) })
+    and every index in first_ending..tree.endings.size {
+      has_parent(tree, top, tree.positions.size, :ending(index))
+    }
+}

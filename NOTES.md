@@ -31,4 +31,5 @@
   between their positions, and then for the written order. A game always gives the same picture.
 - A game is refused if a play has no score, a turn offers no action or the same one twice, or it
   ends before any turn. A turn or a score that no play reaches only gets a warning.
-- A refused game leaves an existing picture alone, and `-o` can't name the file given as the game.
+- A refused game leaves an existing picture alone, and `-o` can't name the game's own file, even
+  when that comes by `< GAME`.

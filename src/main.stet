@@ -22,8 +22,11 @@ table Problem     | exit_code: u8 {
 
 data Failure { problem: Problem, message: Text }
 
-fn run(options: Options) {
-  source = read_game(options) catch e { fail Failure { problem: :bad_input, message: "{e}" } }
+fn run(options: Options, redirected: io.File?) {
+  source = read_game(options, redirected) catch e {
+    fail Failure { problem: :bad_input, message: "{e}" }
+  }
+
   text = source.utf8()
     else fail Failure { problem: :bad_input, message: "the game isn't UTF-8 text" }
   analysis = Analysis.new(text) catch mistake {
@@ -41,26 +44,37 @@ fn run(options: Options) {
   }
 }
 
-fn read_game(options: Options) -> List<u8> {
+// The game's file, if it comes by `< GAME`. Opening it uses up standard input.
+fn redirected_game(options: Options) -> io.File? {
+  if options.game?.path() is not none { return none }
+  io.open_stdin() catch _ { none }  // Any problem is reported when standard input is read.
+}
+
+fn read_game(options: Options, redirected: io.File?) -> List<u8> {
+  if redirected is some(file) { return file.read_all() }
   reader = io.reader_or_stdin(options.game?.path())
   reader.read_all()
 }
 
-fn would_overwrite_game(options: Options) -> Bool {
-  game = options.game?.path() else return false
+// A file that can't be examined is reported when it's read or written.
+fn would_overwrite_game(options: Options, redirected: io.File?) -> Bool {
   out = options.out?.path() else return false
+  if redirected is some(file) {
+    return (io.stat(out) is some(stat) and stat.is_same_file(file.stat())) catch _ { false }
+  }
 
-  // A path that can't be examined is reported when it's read or written.
+  game = options.game?.path() else return false
   io.is_same_file(game, out) catch _ { false }
 }
 
 fn main() -> u8 {
   options = cli.read<Options>("game-tree") catch e { return cli.report(e) }
-  if would_overwrite_game(options) {
+  redirected = redirected_game(options)
+  if would_overwrite_game(options, redirected) {
     return cli.report(cli.invalid("game-tree", "the picture would overwrite the game"))
   }
 
-  run(options) catch failure {
+  run(options, redirected) catch failure {
     return io.report(
       failure.problem.exit_code,
       "game-tree: {system.unquoted_line(failure.message)}",

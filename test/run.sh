@@ -21,6 +21,29 @@ done
 expect_count kuhn.svg enclosure 12
 expect_count kuhn.svg 'dimmed branch' 8
 
+# The picture never replaces the game, whether that's named or redirected, or has a second name.
+expect_refusal() {
+  code=0
+  "$PROGRAM" "$@" 2> message || code=$?
+  [ "$code" = 2 ] && grep -q 'would overwrite the game' message || { echo "allowed: $*"; exit 1; }
+  cmp mine.game "$examples/bluff.game"
+}
+
+cp "$examples/bluff.game" mine.game
+ln -s mine.game link.svg
+for out in mine.game link.svg; do
+  expect_refusal mine.game -o "$out"
+  expect_refusal -o "$out" < mine.game
+  expect_refusal - -o "$out" < mine.game
+done
+
+# It does replace any other file, from a redirect or a pipe.
+echo old | tee redirected.svg > piped.svg
+"$PROGRAM" -o redirected.svg < mine.game
+cat mine.game | "$PROGRAM" -o piped.svg
+cmp redirected.svg bluff.svg
+cmp piped.svg bluff.svg
+
 # Sixteen turns with two actions each, of which every other turn is secret, have 65,536 endings.
 {
   echo 'players Ann, Bob'

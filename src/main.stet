@@ -22,6 +22,12 @@ table Problem     | exit_code: u8 {
 
 data Failure { problem: Problem, message: Text }
 
+// Nothing is saved or printed for a game that's refused, or once a check finds that it would be
+// lost.
+claim before io.save_or_print(_, _) { Analysis.new returned _ }
+claim before io.save_or_print(_, _) { last would_overwrite_game returned false }
+claim never uses files except [files.read, io.save_or_print]
+
 fn run(options: Options, redirected: io.File?) {
   source = read_game(options, redirected) catch e {
     fail Failure { problem: :bad_input, message: "{e}" }

@@ -53,6 +53,34 @@ test "a mistake in the game leaves the last picture alone" with scenarios {
   })
 }
 
+test "look-alikes with different actions are reported, and nothing is drawn" with scenarios {
+  with_tool(() => {
+    write_file("out.svg", "old")
+    uneven = """
+      players Ann
+      turn card: chance
+        low, high: seen by nobody
+      turn bid: Ann
+        pass: seen by nobody
+        raise if card is high: seen by nobody
+      score 0
+      """
+    expect run_command(each("", "-o out.svg"), input: uneven) == refusal(
+      1,
+      "line 4: Ann can't tell two positions apart, but they offer different actions: "
+        + "(pass) when card is low, and (pass, raise) when card is high",
+    )
+    expect read_file("out.svg") == "old"
+  })
+}
+
+test "a mistake that's on no one line is reported without a number" with scenarios {
+  with_tool(() => {
+    expect run_command("", input: "players Ann\nturn bid: Ann\n  up: seen by nobody")
+      == refusal(1, "no score applies when bid is up")
+  })
+}
+
 test "a turn or a score that no play reaches gets a warning, and the rest is drawn" with scenarios {
   with_tool(() => {
     turns = ["bid", "late"].map(name => "turn {name}: Ann\n  up: seen by nobody\nscore 1\n")
@@ -68,6 +96,7 @@ test "files that can't be read or written have their own exit codes" with scenar
     expect run_command("missing") == refusal(2, `"missing": no such file or folder`)
     write_file("binary", [u8(0xff)])
     expect run_command("binary") == refusal(2, "the game isn't UTF-8 text")
+    expect run_command("bluff.game --wrong").exit_code == 2
     expect run_command("bluff.game -o missing/out.svg").exit_code == 3
     expect run_command("bluff.game -o ./bluff.game").exit_code == 2
     expect read_file("bluff.game") == bluff.utf8_lossy()

@@ -65,6 +65,7 @@ test "a mistake is reported with its line" {
   expect refusal(start + "up: seen by Bob")
     == `5: expected "turn", "score" or an indented action, but found "up"`
   expect refusal(start + "turn card: Bob") == `5: line 2 already has a turn called "card"`
+  expect refusal(start + "turn next") == `5: expected ":", but the line ends`
   expect refusal(start + "turn next: Di") == `5: there's no player called "Di"`
 }
 

@@ -212,3 +212,19 @@ pub fn Drawing.key_at(self, spot: Spot) -> (Text, Text)? {
 
   panic("{number} isn't in the key")
 }
+
+// Counts the times that the next position down with the same number isn't the next in its column.
+pub fn Drawing.breaks(self) -> Int {
+  var last_in_column = Map<Int, Spot>(), last_with_number = Map<Text, Spot>(), count = 0
+  for spot in @markers.keys().sorted_by(spot => spot.y) {
+    (number, _) = @key_at(spot) else continue
+    if last_with_number.get(number) is some(last) and last_in_column.get(spot.x) != last {
+      count += 1
+    }
+
+    last_in_column[spot.x] = spot
+    last_with_number[number] = spot
+  }
+
+  count
+}

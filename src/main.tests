@@ -44,6 +44,12 @@ test "in Kuhn poker, calling with the jack and folding the king are dimmed" with
   })
 }
 
+test "the command reorders Kuhn poker, so that its enclosures break just twice" with scenarios {
+  with_tool(() => {
+    expect read_svg(run_command("kuhn.game").stdout).breaks() == 2
+  })
+}
+
 test "a mistake in the game leaves the last picture alone" with scenarios {
   with_tool(() => {
     write_file("out.svg", "old")

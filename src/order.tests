@@ -69,6 +69,29 @@ test "wherever the search is stopped, it has added no break" (seed: Int, effort:
   expect breaks_after(source, effort) <= breaks_after(source, 0)
 }
 
+// The search counts on this to get back to its best order.
+test "undoing changes from last to first restores the tree" (seed: Int) {
+  written = Analysis.new(model.drawable(seed).source(), 0).tree
+  forks = List
+    .filled_by(written.positions.size, index => Size(index))
+    .filter(index => written.positions[index].branches.size > 1)
+  if forks.is_empty() { return }
+
+  var tree = copy written, rng = random.new(seed)
+  changes = List.filled_by(10, _ => random_change(edit rng, written, forks))
+  for change in changes { apply(edit tree, change) }
+  for change in changes.reversed() { apply(edit tree, change.inverse()) }
+  expect tree == written
+}
+
+test "with no effort, every branch stays where it was written" (seed: Int) {
+  sample = model.drawable(seed)
+  for position in Analysis.new(sample.source(), 0).tree.positions {
+    expect position.branches.map(branch => branch.action)
+      == sample.actions_at(position.past.map(move => move.action)).keys()
+  }
+}
+
 test "in small games, no order has fewer breaks" {
   set_time_limit(120s)
   var improved = 0

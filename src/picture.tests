@@ -129,6 +129,11 @@ test "so does each outline when the branches stay as they were written" (seed: I
   expect enclosed(picture) == groups.map(group => group.sorted()).sorted()
 }
 
+test "the picture has no more breaks than it would in the written order" (seed: Int) {
+  source = model.drawable(seed).source()
+  expect drawn(source).breaks() <= read_svg(draw(Analysis.new(source, effort: 0))).breaks()
+}
+
 test "each outline is dashed, in the color of the player who is choosing" (seed: Int) {
   picture = drawn(model.drawable(seed).source())
   outlines = picture.with_class("enclosure")

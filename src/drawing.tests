@@ -146,6 +146,16 @@ pub fn Drawing.outlines(self) -> List<List<Spot>> {
       }
     }
 
+    // Going clockwise around a shape makes four more right turns than left ones.
+    expect words.count(word => word == "A") * 2 == polygon.size
+    var right_turns = 0
+    for at, word in words {
+      if word == "A" {
+        right_turns += if words[at + 5] == "1" { 1 } else { -1 }
+      }
+    }
+
+    expect right_turns == 4
     polygon
   })
 }
@@ -161,6 +171,24 @@ pub fn crosses_itself(polygon: [Spot]) -> Bool {
   }
 
   false
+}
+
+// Whether the polygons share a stretch of edge, and don't just cross.
+pub fn run_together(first: [Spot], second: [Spot]) -> Bool {
+  for i, a in first {
+    b = first[(i + 1) % first.size]
+    for j, c in second {
+      d = second[(j + 1) % second.size]
+      if a.x == b.x == c.x == d.x and shared_length(a.y, b.y, c.y, d.y) > 0 { return true }
+      if a.y == b.y == c.y == d.y and shared_length(a.x, b.x, c.x, d.x) > 0 { return true }
+    }
+  }
+
+  false
+}
+
+fn shared_length(a: Int, b: Int, c: Int, d: Int) -> Int {
+  min(max(a, b), max(c, d)) - max(min(a, b), min(c, d))
 }
 
 fn side(from: Spot, to: Spot, spot: Spot) -> Int {

@@ -3,8 +3,11 @@
 import random
 
 // In a regular game, each player always has the same actions, so look-alike positions can't differ.
-// In an uneven one they can, and a careless one may not even be playable.
-pub type Style = regular | uneven | careless
+// In an uneven one they can, and a careless one may not even be playable. A tangled game is
+// regular, but most of its turns are secret and are often skipped, so its enclosures span turns.
+pub type Style = regular | uneven | careless | tangled
+
+fn Style.is_regular(self) -> Bool { self is :regular | :tangled }
 
 pub type Flaw = no_score | no_action | repeated_action
 
@@ -80,12 +83,12 @@ pub fn sample(seed: Int, style: Style = :regular, max_turns: Int = 6) -> Sample 
       if sample.steps[last].condition.alternatives.first() is some(tests) and rng.chance(0.6) {
         condition = tests[0].opposite().alone()
         mover = sample.turn(last).mover
-      } else if rng.chance(0.45) {
+      } else if style == :tangled or rng.chance(0.45) {
         condition = sample.random_condition(edit rng)
       }
     }
 
-    count = if style == :regular and mover is some(who) {
+    count = if style.is_regular() and mover is some(who) {
       usual_counts[who]
     } else {
       1 + rng.below(3)
@@ -146,14 +149,14 @@ fn Sample.random_turn(
       conditions = [test.alone(), test.opposite().alone()]
       if style == :careless and rng.chance(0.5) {
         conditions[1] = @random_condition(edit rng)
-      } else if start > 0 and (style != :regular or mover is none) and rng.chance(0.7) {
+      } else if start > 0 and (not style.is_regular() or mover is none) and rng.chance(0.7) {
         conditions = [@random_condition(edit rng)]
       }
     }
 
     for condition in conditions {
       looks = List.filled_by(@player_count, player => {
-        if mover == player { Look.plain } else { random_look(edit rng) }
+        if mover == player { Look.plain } else { random_look(edit rng, style) }
       })
 
       witnesses = random_wording(edit rng, mover, looks)
@@ -166,7 +169,8 @@ fn Sample.random_turn(
   SampleTurn { mover, names, offers }
 }
 
-fn random_look(edit rng: random.Rng) -> Look {
+fn random_look(edit rng: random.Rng, style: Style) -> Look {
+  if style == :tangled and rng.chance(0.9) { return :hidden }
   match rng.below(5) {
     0 | 1 => :hidden
     2 => :plain

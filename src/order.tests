@@ -69,6 +69,16 @@ test "wherever the search is stopped, it has added no break" (seed: Int, effort:
   expect breaks_after(source, effort) <= breaks_after(source, 0)
 }
 
+// Most written orders are so poor that even a careless search would beat them.
+test "a search that starts from a good order never ends in a worse one" (seed: Int, effort: u16) {
+  analysis = Analysis.new(model.sample(seed, :tangled).source(), 100_000)
+  shared = analysis.enclosures.filter(enclosure => enclosure.members.size > 1)
+  var tree = copy analysis.tree
+  improve(edit tree, analysis.enclosures, effort)
+  expect breaks(analysis, reading_order(tree)) <= breaks(analysis, reading_order(analysis.tree))
+  expect cost_of(tree, shared) <= cost_of(analysis.tree, shared)
+}
+
 // The search counts on this to get back to its best order.
 test "undoing changes from last to first restores the tree" (seed: Int) {
   written = Analysis.new(model.drawable(seed).source(), 0).tree

@@ -1,4 +1,6 @@
-import ./drawing { Drawing, Spot, Tag, crosses_itself, distance_to_edge, is_inside, read_svg }
+import ./drawing {
+  Drawing, Spot, Tag, crosses_itself, distance_to_edge, is_inside, read_svg, run_together,
+}
 import ./model
 
 // A short search is enough to shuffle the branches.
@@ -104,9 +106,15 @@ test "names can't break the markup" {
   expect not svg.contains(each("<a>", "<b>", "<c>", "<d>"))
 }
 
-// Lists the paths of the positions inside each outline, and expects no outline to touch a marker.
+// Lists the paths of the positions inside each outline, and expects no outline to touch a marker,
+// cross itself or run along another.
 fn enclosed(picture: Drawing) -> List<List<List<Text>>> {
-  groups = picture.outlines().map(polygon => {
+  outlines = picture.outlines()
+  for index, polygon in outlines {
+    expect not outlines[..index].any(other => run_together(polygon, other))
+  }
+
+  groups = outlines.map(polygon => {
     expect not crosses_itself(polygon)
     for _, spot in picture.positions { expect distance_to_edge(polygon, spot) > F64(marker_radius) }
     picture.positions.keys().filter(path => is_inside(polygon, picture.positions[path])).sorted()
@@ -127,6 +135,20 @@ test "so does each outline when the branches stay as they were written" (seed: I
   groups = sample.look_alikes.values().filter(group => group.size > 1)
   picture = read_svg(draw(Analysis.new(sample.source(), effort: 0)))
   expect enclosed(picture) == groups.map(group => group.sorted()).sorted()
+}
+
+test "so does each outline in a tangled game, where many have to change columns" {
+  set_time_limit(120s)
+  var with_several_bridges = 0
+  for seed in 0..150 {
+    sample = model.sample(seed, :tangled, max_turns: 7)
+    groups = sample.look_alikes.values().filter(group => group.size > 1)
+    analysis = Analysis.new(sample.source(), effort: if seed % 3 == 0 { 30_000 } else { 0 })
+    expect enclosed(read_svg(draw(analysis))) == groups.map(group => group.sorted()).sorted()
+    if Layout.new(analysis).plan.tracks.any(count => count > 1) { with_several_bridges += 1 }
+  }
+
+  expect with_several_bridges >= 10
 }
 
 test "the picture has no more breaks than it would in the written order" (seed: Int) {

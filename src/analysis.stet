@@ -109,14 +109,8 @@ pub proof fn leaves_a_choice(analysis: Analysis, position: Size) {
   if here.branches.max_by(branch => score_at(analysis.tree, branch.first_ending, player))
       is some(best) {
     prove every other in here.branches {
-      can_follow(analysis.tree, position, other.action, other.first_ending)
-    }
-
-    prove every other in here.branches {
       not loses_at(analysis.tree, position, player, best.action, other.action)
     }
-
-    prove analysis.better_than(position, best.action) is none
   }
 }
 

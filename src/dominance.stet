@@ -115,9 +115,6 @@ pub fn verdicts(tree: Tree, enclosure: Enclosure) -> List<Verdict> {
     }
 
     if spreads.find_where(other => always_loses(spreads[index], other)) is some(better) {
-      prove loses_to(tree, enclosure, action, actions[better])
-      prove spreads[index][0].worst <= spreads[index][0].best
-      prove action != actions[better]
       verdicts.push(Verdict { action, alternative: actions[better] })
     }
   }

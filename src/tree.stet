@@ -178,9 +178,6 @@ fn Tree.grow(edit self, game: Game, first_step: Size, past: [Frozen<Move>]) -> T
   }
 
   for step in first_step..game.steps.size {
-    invariant identical(self, old self)
-    invariant every skipped in first_step..step { not applies(game.steps[skipped], past) }
-
     match game.steps[step] {
       :payoff(payoff) => if payoff.condition.holds(past) {
         @endings.push(Ending { step, scores: payoff.scores })
@@ -191,10 +188,8 @@ fn Tree.grow(edit self, game: Game, first_step: Size, past: [Frozen<Move>]) -> T
         @positions.push(Position { step, mover: turn.mover, past, branches: [] })
         moves = available_moves(turn, past)
         for index, move in moves {
-          invariant only_adds(old self, self) and position < @positions.size
           invariant @positions[position].branches.size == index
           invariant @positions[position].step == step and @positions[position].mover == turn.mover
-          invariant identical(@positions[position].past, past)
           invariant every at, branch in @positions[position].branches {
             branch.action == moves[at].action
               and comes_next(game, self, step + 1, past + [moves[at]], branch.target)
@@ -205,7 +200,6 @@ fn Tree.grow(edit self, game: Game, first_step: Size, past: [Frozen<Move>]) -> T
           }
 
           invariant are_side_by_side(self, position)
-          invariant all_descend_from(self, position, old @endings.size)
           invariant if index == 0 {
             @endings.size == old @endings.size
           } else {

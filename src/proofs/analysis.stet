@@ -16,15 +16,6 @@ proof fn reordering_keeps_branches(before: Tree, after: Tree) {
 proof fn reordering_keeps_unfolding(game: Game, before: Tree, after: Tree) {
   require is_reordering(before, after), is_unfolding(game, before)
   claim is_unfolding(game, after)
-
-  reordering_keeps_branches(before, after)
-  prove every index, position in after.positions { has_distinct_actions(position) } by {
-    permutation_distinct(
-      position.branches,
-      before.positions[index].branches,
-      branch => branch.action,
-    )
-  }
 }
 
 proof fn reordering_keeps_enclosures(before: Tree, after: Tree, enclosures: [Enclosure]) {
@@ -70,6 +61,7 @@ proof fn same_endings_follow(before: Tree, after: Tree, position: Int, action: S
   require have_same_branches(before, after)
   claim can_follow(after, position, action, ending) == can_follow(before, position, action, ending)
 
+  // Whichever position the action's branch goes to, it has the same endings below it.
   prove every next in 0..before.positions.size {
     is_below(after, next, ending) == is_below(before, next, ending)
   } by {
@@ -86,6 +78,7 @@ proof fn same_losses(before: Tree, after: Tree, enclosure: Enclosure, action: St
     loses_at(after, member, player, action, other)
       == loses_at(before, member, player, action, other)
   } by {
+    // Both actions are followed by the same endings as before, and those have the same scores.
     prove every ending in 0..before.endings.size {
       can_follow(after, member, action, ending) == can_follow(before, member, action, ending)
         and can_follow(after, member, other, ending) == can_follow(before, member, other, ending)
@@ -111,16 +104,6 @@ proof fn reordering_keeps_verdicts(
   } by {
     same_losses(before, after, enclosure, verdict.action, verdict.alternative)
   }
-
-  spec offered = after.positions[enclosure.members[0]].branches
-  prove every branch in offered {
-    every other in offered {
-      loses_to(after, enclosure, branch.action, other.action)
-        == loses_to(before, enclosure, branch.action, other.action)
-    }
-  } by {
-    same_losses(before, after, enclosure, branch.action, other.action)
-  }
 }
 
 // An enclosure is all the positions with its view, so the rule is the same for each of them.
@@ -141,6 +124,7 @@ proof fn enclosure_decides(
       and first.offers(alternative)
       and loses_to(tree, enclosures[index], action, alternative))
 
+  // No other enclosure has this view, so every look-alike is a member of this one.
   prove every at, other in tree.positions {
     (view_at(other) == enclosures[index].view) == enclosures[index].members.has(at)
   }

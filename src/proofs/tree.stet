@@ -1,4 +1,4 @@
-// Why each branch's range is just the endings that it leads to.
+// What holds while a tree grows, and why each branch's range is just the endings that it leads to.
 part of tree
 
 // Whether `after` starts with all that `before` has, unchanged.

@@ -17,6 +17,9 @@ pub type Target = position(Size) | ending(Size)
 pub data Ending { step: Size, scores: List<Score> }
 
 pub fn Position.offers(self, action: Str) -> Bool {
+  // Other claims are worded with this function, so a slip here would change what they say.
+  claim result == any branch in @branches { branch.action == action }
+
   @branches.any(branch => branch.action == action)
 }
 

@@ -25,7 +25,8 @@
 - Chance has no probabilities, enclosures or dimmed actions. Best and worst outcomes range over all
   that chance and every player, including the chooser, could do next.
 - Only the losing action's own branch is dimmed. What follows it is judged separately.
-- If several alternatives beat an action, the picture names the first one written.
+- If several alternatives beat an action, the picture names the first one written. Where look-alike
+  positions list them differently, it goes by the position that the written order reaches first.
 - Look-alike positions may list their actions in different orders, and may be in different turns.
 - The order of branches aims first for the fewest breaks in enclosures, then for the fewest rows
   between their positions, and then for the written order. A game always gives the same picture.

@@ -64,19 +64,36 @@ that applies. There are more games in examples/.
 
 ## What's proved, and what's tested
 
-Proved, for any unfolded tree:
-- Two positions are grouped together exactly when the same player chooses at both, with the same
+The proofs start from the game as it has been read, and end at the reordered tree and the verdicts
+that are handed to the drawing code. They cover the runs that finish, without a panic or running out
+of memory.
+
+Proved, for any game:
+- **The tree is the game.** Each position has one branch for each available action, which leads to
+  the next turn or score whose condition holds. Each ending has that line's scores, and all that's
+  in the tree can be reached from its root.
+- **Reordering changes only the order** of each position's branches, and not their actions or where
+  they lead.
+- **Two positions are grouped together exactly when** the same player chooses at both, with the same
   history. That history has the player's own moves and those marked as seen by them, in order, and a
   disguised move appears only as its disguise.
-- The grouping is refused exactly when two such positions offer different actions.
-- An action is judged always worse exactly when one alternative scores more at every position of the
-  enclosure, whatever happens next.
+- **A game that can be unfolded is refused exactly when** two such positions offer different actions.
+- **An action is judged always worse exactly when** one alternative scores more at that position and
+  at all that look the same, in every ending that their branches lead to. The alternative that's
+  given is such a one, and every position keeps at least one action that isn't judged worse.
+- **No file is changed unless the game was accepted,** and the check that `-o` isn't the game's own
+  file has passed. That check itself is only tested.
 
-Reading the file, unfolding it (which includes finding the endings that follow each action) and
-drawing are only tested. On random games, the tests read the SVG back by following its lines, and
-compare it with a separate model: each play is drawn once with its own scores, the right actions are
-dimmed, and each outline surrounds its own positions and touches no other.
-
-The order of branches comes from a search that stops after about a second, so it may not be the
-best. It's tested never to break up the enclosures more than the written order does, and to match
-the best order's breaks on a thousand small games.
+Only tested, mostly by comparing with a separate model on random games that use every kind of line,
+condition and witness:
+- **Reading the file,** including who sees each action, and in what disguise.
+- **The other refusals, and the warnings.** A game that can be played through is unfolded, and one
+  with a missing score, or a missing or repeated action, is refused.
+- **Drawing.** The tests read the SVG back by following its lines. Each play is drawn once, with its
+  own scores under the right players. The right branches are pale, with a note that names the first
+  better action. Each outline is dashed, surrounds its own positions and touches no other. The
+  headings and the key are right, and no words overlap or leave the page. That last test uses the
+  program's own estimates of text widths, and not a real font's.
+- **How good the order is.** It comes from a search that stops after about a second, so it may not
+  be the best. It never breaks up the enclosures more than the written order does, and it matches
+  the best order's breaks on a thousand small games.

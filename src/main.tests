@@ -109,6 +109,15 @@ test "files that can't be read or written have their own exit codes" with scenar
   })
 }
 
+test "a game that can't be examined isn't taken for some other file" with scenarios {
+  with_tool(() => {
+    scenarios.main_host().edit_disk(disk => { disk.failing_calls = [0] })
+    result = run_command("bluff.game -o ./bluff.game")
+    expect read_file("bluff.game") == bluff.utf8_lossy()
+    expect result.exit_code == 3
+  })
+}
+
 test "a damaged game is drawn or refused, and never panics" (position: u16, new_byte: u8?) {
   var source = copy kuhn
   index = Int(position) % source.size

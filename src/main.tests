@@ -118,6 +118,21 @@ test "a game that can't be examined isn't taken for some other file" with scenar
   })
 }
 
+test "whatever fails, the game is left as it was" with scenarios {
+  out = each("bluff.game", "./bluff.game", "out.svg")
+  with_tool(() => {
+    simulate(() => { _ = run_command("bluff.game -o {out}") })
+    expect read_file("bluff.game") == bluff.utf8_lossy()
+  })
+}
+
+test "whatever fails, the picture is the old one or the whole new one" with scenarios {
+  with_tool(() => {
+    write_file("out.svg", "old")
+    scenarios.check_all_or_nothing("bluff.game -o out.svg")
+  })
+}
+
 test "a damaged game is drawn or refused, and never panics" (position: u16, new_byte: u8?) {
   var source = copy kuhn
   index = Int(position) % source.size

@@ -28,9 +28,15 @@ claim before io.save_or_print(_, _) { Analysis.new returned _ }
 claim before io.save_or_print(_, _) { last would_overwrite_game returned false }
 claim never uses files except [files.read, io.save_or_print]
 
-fn run(options: Options, redirected: io.File?) {
+fn run(options: Options) {
+  redirected = redirected_game(options)
   source = read_game(options, redirected) catch e {
     fail Failure { problem: :bad_input, message: "{e}" }
+  }
+
+  would_overwrite = would_overwrite_game(options, redirected) catch e { fail cant_write(e) }
+  if would_overwrite {
+    fail Failure { problem: :bad_input, message: "the picture would overwrite the game" }
   }
 
   text = source.utf8()
@@ -45,9 +51,11 @@ fn run(options: Options, redirected: io.File?) {
   }
 
   svg = picture.draw(analysis)
-  io.save_or_print(options.out?.path(), add => add(svg)) catch e {
-    fail Failure { problem: :output_lost, message: "couldn't write the picture: {e}" }
-  }
+  io.save_or_print(options.out?.path(), add => add(svg)) catch e { fail cant_write(e) }
+}
+
+fn cant_write(reason: io.Error) -> Failure {
+  Failure { problem: :output_lost, message: "couldn't write the picture: {reason}" }
 }
 
 // The game's file, if it comes by `< GAME`. Opening it uses up standard input.
@@ -62,25 +70,20 @@ fn read_game(options: Options, redirected: io.File?) -> List<u8> {
   reader.read_all()
 }
 
-// A file that can't be examined is reported when it's read or written.
+// Fails if either file can't be examined, since they might be the same.
 fn would_overwrite_game(options: Options, redirected: io.File?) -> Bool {
   out = options.out?.path() else return false
   if redirected is some(file) {
-    return (io.stat(out) is some(stat) and stat.is_same_file(file.stat())) catch _ { false }
+    return io.stat(out) is some(stat) and stat.is_same_file(file.stat())
   }
 
   game = options.game?.path() else return false
-  io.is_same_file(game, out) catch _ { false }
+  io.is_same_file(game, out)
 }
 
 fn main() -> u8 {
   options = cli.read<Options>("game-tree") catch e { return cli.report(e) }
-  redirected = redirected_game(options)
-  if would_overwrite_game(options, redirected) {
-    return cli.report(cli.invalid("game-tree", "the picture would overwrite the game"))
-  }
-
-  run(options, redirected) catch failure {
+  run(options) catch failure {
     return io.report(
       failure.problem.exit_code,
       "game-tree: {system.unquoted_line(failure.message)}",

@@ -111,7 +111,7 @@ test "files that can't be read or written have their own exit codes" with scenar
 
 test "a game that can't be examined isn't taken for some other file" with scenarios {
   with_tool(() => {
-    scenarios.main_host().edit_disk(disk => { disk.failing_calls = [0] })
+    FileInfo.stat.answer_next(:failed(:other))
     result = run_command("bluff.game -o ./bluff.game")
     expect read_file("bluff.game") == bluff.utf8_lossy()
     expect result.exit_code == 3

@@ -35,6 +35,7 @@ for out in mine.game link.svg; do
   expect_refusal mine.game -o "$out"
   expect_refusal -o "$out" < mine.game
   expect_refusal - -o "$out" < mine.game
+  expect_refusal -o "$out" <> mine.game
 done
 
 # It does replace any other file, from a redirect or a pipe.

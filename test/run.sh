@@ -21,29 +21,44 @@ done
 expect_count kuhn.svg enclosure 12
 expect_count kuhn.svg 'dimmed branch' 8
 
-# The picture never replaces the game, whether that's named or redirected, or has a second name.
-expect_refusal() {
-  code=0
-  "$PROGRAM" "$@" 2> message || code=$?
-  [ "$code" = 2 ] && grep -q 'would overwrite the game' message || { echo "allowed: $*"; exit 1; }
-  cmp mine.game "$examples/bluff.game"
-}
-
-cp "$examples/bluff.game" mine.game
+# However the game comes in and the picture goes out, it goes to any file but the game's own.
+{ echo '# A line that a script can skip'; cat "$examples/bluff.game"; } > original.game
+cp original.game mine.game
 ln -s mine.game link.svg
-for out in mine.game link.svg; do
-  expect_refusal mine.game -o "$out"
-  expect_refusal -o "$out" < mine.game
-  expect_refusal - -o "$out" < mine.game
-  expect_refusal -o "$out" <> mine.game
+ln mine.game hard.svg
+
+named() { "$PROGRAM" mine.game "$@"; }
+redirected() { "$PROGRAM" "$@" < mine.game; }
+by_dash() { "$PROGRAM" - "$@" < mine.game; }
+by_device() { "$PROGRAM" /dev/stdin "$@" < mine.game; }
+writable() { "$PROGRAM" "$@" <> mine.game; }
+partly_read() { { read -r _; "$PROGRAM" "$@"; } < mine.game; }
+
+for way_in in named redirected by_dash by_device writable partly_read; do
+  for way_out in '-o' '>>' '1<>' '-o - >>' '-o /dev/stdout >>'; do
+    for out in mine.game link.svg hard.svg; do
+      command="$way_in $way_out $out" code=0
+      eval "$command" 2> message || code=$?
+      [ "$code" = 2 ] && grep -q 'would overwrite' message || { echo "allowed: $command"; exit 1; }
+      cmp mine.game original.game
+    done
+
+    : > other.svg
+    eval "$way_in $way_out other.svg"
+    cmp other.svg bluff.svg
+  done
 done
 
-# It does replace any other file, from a redirect or a pipe.
+# It does replace an old picture, from a redirect or a pipe.
 echo old | tee redirected.svg > piped.svg
 "$PROGRAM" -o redirected.svg < mine.game
 cat mine.game | "$PROGRAM" -o piped.svg
 cmp redirected.svg bluff.svg
 cmp piped.svg bluff.svg
+
+# One device can be both the input and the output, as a terminal is. This game is just empty.
+"$PROGRAM" < /dev/null 2> message > /dev/null || true
+grep -q 'the game needs a line' message
 
 # Sixteen turns with two actions each, of which every other turn is secret, have 65,536 endings.
 {

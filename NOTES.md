@@ -32,5 +32,7 @@
   between their positions, and then for the written order. A game always gives the same picture.
 - A game is refused if a play has no score, a turn offers no action or the same one twice, or it
   ends before any turn. A turn or a score that no play reaches only gets a warning.
-- A refused game leaves an existing picture alone, and `-o` can't name the game's own file, even
-  when that comes by `< GAME`.
+- A refused game leaves an existing picture alone.
+- The picture never goes into the game's own file, whether each is named or redirected. If a disk
+  error makes that impossible to check, nothing is written. The command can't protect a game that
+  comes through a pipe, or one that the shell has already emptied, as `> GAME` does.

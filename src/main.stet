@@ -72,13 +72,12 @@ fn read_game(options: Options, redirected: io.File?) -> List<u8> {
 
 // Fails if either file can't be examined, since they might be the same.
 fn would_overwrite_game(options: Options, redirected: io.File?) -> Bool {
-  out = options.out?.path() else return false
-  if redirected is some(file) {
-    return io.stat(out) is some(stat) and stat.is_same_file(file.stat())
-  }
+  out = io.stat(options.out?.path() else "/dev/stdout") else return false
+  if out.kind is not :file { return false }  // A terminal can be both the input and the output.
+  if redirected is some(file) { return out.is_same_file(file.stat()) }
 
-  game = options.game?.path() else return false
-  io.is_same_file(game, out)
+  // Standard input may still be a file, if that's partly read or is open for writing too.
+  io.stat(options.game?.path() else "/dev/stdin") is some(game) and out.is_same_file(game)
 }
 
 fn main() -> u8 {

@@ -46,3 +46,6 @@ fn digits_of(score: Score) -> (Text, Text) {
 expect aligned_scores([10, -2, 0]) == ["+10", "−2", "0"]
 expect aligned_scores([10, -0.25, 0, 1.5]) == ["+10.00", "−0.25", "0.00", "+1.50"]
 expect Font.body.width("ill") < Font.body.width("bet") < Font.body.width("賭ける")
+
+// Chromium draws these five spades, which are emoji, 81 pixels wide.
+expect Font.body.width("♠\u{fe0f}".repeat(5)) >= 81

@@ -92,8 +92,9 @@ condition and witness:
 - **Drawing.** The tests read the SVG back by following its lines. Each play is drawn once, with its
   own scores under the right players. The right branches are pale, with a note that names the first
   better action. Each outline is dashed, surrounds its own positions and touches no other. The
-  headings and the key are right, and no words overlap or leave the page. That last test uses the
-  program's own estimates of text widths, and not a real font's.
+  headings and the key are right, and no words overlap or leave the page. Where Chromium is
+  installed, that's also checked in its fonts, for Latin, Greek, Cyrillic, Hebrew, Arabic and common
+  symbols. Widths are estimates, so other scripts or much wider fonts may still overlap.
 - **How good the order is.** It comes from a search that stops after about a second, so it may not
   be the best. It never breaks up the enclosures more than the written order does, and it matches
   the best order's breaks on a thousand small games.

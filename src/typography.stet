@@ -22,7 +22,15 @@ fn hundredths_of_em(c: Char) -> Int {
     'm' | 'w' | 'M' | 'W' | '@' | '%' => 100
     'A'..='Z' | '&' => 78
     '!'..='~' | '−' => 62
-    else => 85 * unicode.char_width(c)
+    '\u{fe0f}' => 65  // This turns the character before it into an emoji, which is wider.
+    '‱' => 175
+    else => match unicode.char_width(c) {
+      0 => 0
+      1 if unicode.is_upper(c) => 110
+      1 if unicode.is_letter(c) => 85
+      1 => 125  // A symbol may be drawn as an emoji.
+      else => 170
+    }
   }
 }
 

@@ -65,6 +65,20 @@ test "positions that look the same have to offer the same actions" {
   expect shared(card + "  call if card is high: seen by Ann") fails Mistake { .. }
 }
 
+test "a refusal shows how the actions differ, even if one has a comma in it" {
+  expect shared("""
+    turn card: chance
+      low, high: seen by Ann
+    turn reply: Bob
+      call, raise if card is low: seen by Ann
+      "call, raise" if card is high: seen by Ann
+    """) fails Mistake {
+    line: 4,
+    message: "Bob can't tell two positions apart, but they offer different actions: "
+      + `(call, raise) when card is low, and ("call, raise") when card is high`,
+  }
+}
+
 test "the enclosures and the refusals are the model's" (seed: Int, is_regular: Bool) {
   sample = model.sample(seed, if is_regular { :regular } else { :uneven })
   if sample.is_consistent() {

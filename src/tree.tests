@@ -58,6 +58,19 @@ test "a game that can't be played through is refused" {
   }
 }
 
+test "a refusal doesn't pass one action off as two" {
+  source = """
+    players Ann
+    turn bet: Ann
+      red, black, "red or black": seen by nobody
+    score 1 if bet is red or black
+    """
+  expect plays(source) fails Mistake {
+    line: none,
+    message: `no score applies when bet is "red or black"`,
+  }
+}
+
 test "the tree has exactly the model's plays and scores" (seed: Int) {
   sample = model.sample(seed, :uneven)
   expect plays(sample.source()) == sample.plays.map(play => {

@@ -1,3 +1,4 @@
+import random
 import ./model
 import ./parse
 
@@ -68,6 +69,36 @@ test "a refusal doesn't pass one action off as two" {
   expect plays(source) fails Mistake {
     line: none,
     message: `no score applies when bet is "red or black"`,
+  }
+}
+
+// All that means something in a game file, and some things that don't.
+const name_pieces: List<Text> = [
+  "if", "is", "not", "and", "or", "as", "seen by", "title", "turn", "score", "chance", ",", ":",
+  "#", "bet", "é", " ", " ", " ", "\t",
+]
+
+fn odd_name(edit rng: random.Rng) -> Text {
+  name = List.filled_by(1 + rng.below(5), _ => name_pieces[rng.below(name_pieces.size)]).join("")
+  if name.is_blank() { "bet" } else { name }
+}
+
+test "a refusal's condition can be pasted in, and scores just the play that it names" (seed: Int) {
+  var rng = random.new(seed)
+  for _ in 0..20 {
+    (turn, action) = (odd_name(edit rng), odd_name(edit rng))
+    source = """
+      players Ann
+      turn "{turn}": Ann
+        "{action}", other: seen by nobody
+      turn last: chance
+        "{action}": seen by nobody
+
+      """
+    message = plays(source).join("") catch mistake { mistake.message }
+    condition = message.strip_prefix("no score applies when ") else panic("it said {message}")
+    scored = plays("{source}score 1 if {condition}\nscore 0")
+    expect scored.map(play => play.last_bytes(1)) == ["1", "0"]
   }
 }
 

@@ -1,6 +1,7 @@
 // Groups the positions that look the same to the player who is choosing.
 import ./game { Game, Mistake, Move, Mover }
 import ./tree { Position, describe }
+import ./words { as_written }
 
 // One thing that a player saw: who moved, and what the action looked like.
 pub data Sighting { mover: Mover, action: Text }
@@ -124,5 +125,6 @@ fn mismatch(game: Game, first: Position, second: Position) -> Mistake {
 }
 
 fn list_actions(position: Position) -> Text {
-  "({position.branches.map(branch => branch.action).join(", ")}) {describe(position.past)}"
+  actions = position.branches.map(branch => as_written(branch.action))
+  "({actions.join(", ")}) {describe(position.past)}"
 }

@@ -1,7 +1,7 @@
 // Reads a game file. README.md describes the format.
 import unicode
 import ./game { Condition, Game, Mistake, Move, Mover, Offer, Payoff, Score, Step, Test, Turn }
-import ./words { Line }
+import ./words { Line, as_written }
 
 const reserved_names: List<Text> = ["chance", "everyone", "nobody"]
 
@@ -153,7 +153,8 @@ fn read_payoff(edit line: Line, game: Game) -> Payoff {
   }
 
   if scores.size != game.players.size {
-    fail line.mistake("expected one score for each player, in the order {game.players.join(", ")}")
+    players = game.players.map(player => as_written(player)).join(", ")
+    fail line.mistake("expected one score for each player, in the order {players}")
   }
 
   condition = read_condition(edit line, game.steps)

@@ -86,6 +86,8 @@ test "conditions and scores are checked" {
     == `5: the turn "card" has no action called "ace"`
   expect refusal(start + "score 1, 2")
     == "5: expected one score for each player, in the order Ann, Bob, Cy"
+  expect refusal(`players "Lee, Ann", Bob` + "\nscore 1, 2, 3")
+    == `2: expected one score for each player, in the order "Lee, Ann", Bob`
   score = each("lots", "1 2", "0.0000001", "1e13")
   expect refusal(start + "score {score}, 0, 0").starts_with("5: \"{score}\" isn't a score")
 }

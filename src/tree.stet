@@ -2,6 +2,7 @@
 part proofs/tree
 
 import ./game { Game, Mistake, Move, Mover, Score, Step, Turn, is_met }
+import ./words { as_written }
 
 // The first position is the root, and each position comes before those that it leads to.
 pub data Tree { positions: List<Position>, endings: List<Ending> }
@@ -250,6 +251,6 @@ fn available_moves(turn: Turn, past: [Frozen<Move>]) -> List<Frozen<Move>> {
 // Says where in the game these moves lead, in words that the designer can paste into a condition.
 pub fn describe(past: [Frozen<Move>]) -> Text {
   if past.is_empty() { return "at the start" }
-  tests = past.map(move => "{move.turn} is {move.action}")
+  tests = past.map(move => "{as_written(move.turn)} is {as_written(move.action)}")
   "when {tests.join(" and ")}"
 }

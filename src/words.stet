@@ -30,6 +30,12 @@ pub fn Line.new(number: Int, text: Str) -> Line {
 
 fn ends_word(c: Char) -> Bool { c.is_space() or c is ',' | ':' | '"' | '#' }
 
+// A name as a game file has to spell it, which is in quotes if it would otherwise end too soon.
+pub fn as_written(name: Str) -> Text {
+  is_bare = name.split(' ').all(word => not keywords.has(word) and not word.chars.any(ends_word))
+  if is_bare { name } else { "\"{name}\"" }
+}
+
 pub fn Line.mistake(self, message: Str) -> Mistake { Mistake { line: @number, message } }
 
 pub fn Line.is_done(self) -> Bool { @tokens.is_empty() }

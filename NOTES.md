@@ -8,6 +8,11 @@
 - **What is in an observed history?** Here, it's the actions that the player saw, in order, each as
   who moved and what the action looked like. An unseen action leaves no trace, not even that a turn
   went by, and the names of turns are never seen. Players see and remember their own actions.
+- **How large a game has to be well ordered?** Here, the search for an order has a fixed budget,
+  which suits a short exchange. If each player is dealt one card and Bob then makes a choice, it
+  joins up all his enclosures for a deck of 15 (420 endings). For 16 it leaves 34 breaks that could
+  be avoided, and for 20 it leaves 216. The outlines are still right. Larger games would need a
+  longer wait or another method.
 
 ## Rules that must always hold
 1. Two positions share an enclosure exactly when the same player chooses at both, having seen the
@@ -22,6 +27,7 @@
 ## Other rules
 - A position that looks like no other is an enclosure by itself. It has a number, and its actions
   can be dimmed, but it has no dashed outline.
+- Players' colors repeat after seven. Each column's heading still says whose turn it is.
 - Chance has no probabilities, enclosures or dimmed actions. Best and worst outcomes range over all
   that chance and every player, including the chooser, could do next.
 - Only the losing action's own branch is dimmed. What follows it is judged separately.

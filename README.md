@@ -16,8 +16,12 @@ each ending.
     tmp/main < examples/tipoff.game > tipoff.svg
 
 It exits with 1 for a mistake in the game, 2 for a wrong option or a file that can't be read, and 3
-if the picture can't be saved. It sets no limit on size, but each turn multiplies the tree: 65,536
-endings take about 3 seconds and 200 MB, and each doubling takes about twice that.
+if the picture can't be saved. A closed pipe, as after `| head`, ends it quietly with 141.
+
+It sets no limit on size, but each turn multiplies the tree: 65,536 endings take about 3 seconds and
+200 MB, and each doubling takes about twice that. The cost grows with the square of a turn's actions
+or a play's length. So 65,536 actions in one turn take 20 seconds, and 8,000 turns in a row take
+700 MB.
 
 ## Describing a game
 
@@ -57,8 +61,9 @@ that applies. There are more games in examples/.
   Turns' names aren't part of it, and an unseen action leaves no trace. If Bob should know that
   something happened but not what, disguise it.
 - **Conditions** test earlier turns, as in `if card is queen or king and reply is not fold`. An `or`
-  can also start a whole alternative, as in `if reply is call or opening is check`. A turn that was
-  skipped `is not` any action.
+  can also start a whole alternative, as in `if reply is call or opening is check`, and an `and`
+  only joins tests within one alternative. `card is not queen or king` means neither. A turn that
+  was skipped `is not` any action.
 - **Names** can have several words. Put one in double quotes if it has `,`, `:` or `#` in it, or one
   of the words `if`, `is`, `not`, `and`, `or` and `as`. Outside a title, `#` starts a comment.
 
@@ -81,14 +86,17 @@ Proved, for any game:
 - **An action is judged always worse exactly when** one alternative scores more at that position and
   at all that look the same, in every ending that their branches lead to. The alternative that's
   given is such a one, and every position keeps at least one action that isn't judged worse.
-- **No file is changed unless the game was accepted,** and the check that `-o` isn't the game's own
-  file has passed. That check itself is only tested.
+- **No file is changed unless the game was accepted,** and the check that the picture isn't going
+  into the game's own file has passed. That check itself is only tested.
 
 Only tested, mostly by comparing with a separate model on random games that use every kind of line,
 condition and witness:
 - **Reading the file,** including who sees each action, and in what disguise.
 - **The other refusals, and the warnings.** A game that can be played through is unfolded, and one
   with a missing score, or a missing or repeated action, is refused.
+- **Saving.** The game's file is left alone, whether the input and output are named or redirected,
+  unless it comes through a pipe or the shell empties it first. After a kill, a power cut or a disk
+  error, a picture that's saved by `-o` is the old one or the whole new one.
 - **Drawing.** The tests read the SVG back by following its lines. Each play is drawn once, with its
   own scores under the right players. The right branches are pale, with a note that names the first
   better action. Each outline is dashed, surrounds its own positions and touches no other. The
@@ -97,4 +105,4 @@ condition and witness:
   symbols. Widths are estimates, so other scripts or much wider fonts may still overlap.
 - **How good the order is.** It comes from a search that stops after about a second, so it may not
   be the best. It never breaks up the enclosures more than the written order does, and it matches
-  the best order's breaks on a thousand small games.
+  the best order's breaks on a thousand small games. From about 500 endings, it can stop well short.

@@ -52,6 +52,7 @@ that applies. There are more games in examples/.
 | `players NAME, …` | Comes before the turns and scores. |
 | `turn NAME: WHO` | A turn of a player, or of `chance`. It may end with an `if`. |
 | `ACTION, …: seen by WHO, …` | Indented under a turn, on as many lines as you like. An `if` before the colon says when these actions are available. |
+| `ACTION, …: seen by WHO, …: odds NUMBER, …` | The same, in a turn of `chance`, with odds for each action. |
 | `score NUMBER, …` | One score for each player, in order, with up to six decimals. Higher is better. It may end with an `if`. |
 
 - **Who sees an action** is a list of players, `everyone` or `nobody`. Players always see their own.
@@ -60,6 +61,9 @@ that applies. There are more games in examples/.
 - **A player's history** is the actions that they saw, in order: who moved, and what it looked like.
   Turns' names aren't part of it, and an unseen action leaves no trace. If Bob should know that
   something happened but not what, disguise it.
+- **Odds** are whole numbers from 1 to 1,000,000, as in `high, low: seen by Ann: odds 1, 3`. A line
+  without them gives each action 1. An action's probability is its odds over the total of those that
+  are available at that position.
 - **Conditions** test earlier turns, as in `if card is queen or king and reply is not fold`. An `or`
   can also start a whole alternative, as in `if reply is call or opening is check`, and an `and`
   only joins tests within one alternative. `card is not queen or king` means neither. A turn that

@@ -6,6 +6,8 @@ pub data Mistake { line: Int?, message: Text }
 // Scores are exact, so that rounding never decides which action is worse.
 pub type Score = Decimal(6)
 
+pub type Odds = Int where 1 <= it <= 1_000_000
+
 // A player is an index into the game's players.
 pub type Mover = chance | player(Size)
 
@@ -19,8 +21,9 @@ pub data Turn { line: Int, name: Text, mover: Mover, condition: Condition, offer
 // An action that's available in a turn whenever the condition holds.
 pub data Offer { line: Int, move: Frozen<Move>, condition: Condition }
 
-// `seen_as` has what the move looks like to each of the other players who see it.
-pub data Move { turn: Text, mover: Mover, action: Text, seen_as: Map<Int, Text> }
+// `seen_as` has what the move looks like to each of the other players who see it. It only has
+// `odds` if they're written, which they can only be for chance.
+pub data Move { turn: Text, mover: Mover, action: Text, seen_as: Map<Int, Text>, odds: Odds? }
 
 // Ends the play, with a score for each player.
 pub data Payoff { line: Int, scores: List<Score>, condition: Condition }

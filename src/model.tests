@@ -14,8 +14,10 @@ pub type Flaw = no_score | no_action | repeated_action
 pub type Look = hidden | plain | disguised(Text)
 
 // One indented line. It has a look for each player, and `witnesses` is one way to write those.
+// It has odds for each name, or for none.
 data SampleOffer {
   names: List<Text>,
+  odds: List<Int> = [],
   condition: SampleCondition,
   looks: List<Look>,
   witnesses: Text,
@@ -35,11 +37,13 @@ type StepKind = turn(SampleTurn) | score(List<Int>)
 
 data SampleStep { kind: StepKind, condition: SampleCondition }
 
-// `scores` is empty until the play has ended.
+// `scores` is empty until the play has ended. `odds` has each action's, and the total of those that
+// were available.
 pub data Play {
   turns: List<Int> = [],
   actions: List<Text> = [],
   looks: List<List<Look>> = [],
+  odds: List<(Int, Int)> = [],
   scores: List<Int> = [],
 }
 
@@ -62,6 +66,9 @@ const disguises: List<Text> = ["bet", "all in", "a card"]
 
 // Each player's scores are a few multiples of one of these, so that they often tie or nearly do.
 const score_units = [1_000_000, 1_000_000, 250_000, 1]
+
+// Some of these make percentages that end in a half, such as 1 in 16.
+const some_odds = [1, 1, 2, 3, 15, 999_983, 1_000_000]
 
 // A game that isn't refused. Nearly half of them are uneven.
 pub fn drawable(seed: Int) -> Sample {
@@ -126,6 +133,24 @@ pub fn sample(seed: Int, style: Style = :regular, max_turns: Int = 6) -> Sample 
 
   sample.play_all()
   sample.index_positions()
+  sample
+}
+
+// The same game, with odds on about half of chance's lines.
+pub fn Sample.with_odds(self, seed: Int) -> Sample {
+  var rng = random.new(seed), steps = @steps
+  for edit step in steps {
+    if edit step.kind is :turn(turn) and turn.mover is none {
+      for edit offer in turn.offers {
+        if rng.chance(0.5) {
+          offer.odds = offer.names.map(_ => some_odds[rng.below(some_odds.size)])
+        }
+      }
+    }
+  }
+
+  var sample = Sample { ..self, steps }
+  sample.play_all()
   sample
 }
 
@@ -268,12 +293,19 @@ fn Sample.play_all(edit self) {
           names = offers.flat_map(offer => offer.names)
           if names.is_empty() { flaws.add(:no_action) }
           if Set.of(names).size < names.size { flaws.add(:repeated_action) }
+          total = offers.sum(offer => if offer.odds.is_empty() {
+            offer.names.size
+          } else {
+            offer.odds.sum()
+          })
+
           for offer in offers {
-            for name in offer.names {
+            for at, name in offer.names {
               plays.push(Play {
                 turns: play.turns + [index],
                 actions: play.actions + [name],
                 looks: play.looks + [offer.looks],
+                odds: play.odds + [(offer.odds.get(at) else 1, total)],
               })
             }
           }
@@ -298,7 +330,13 @@ pub fn Sample.source(self) -> Text {
         source.add("turn t{index}: {name_of(turn.mover)}{step.condition.source()}\n")
         for offer in turn.offers {
           names = offer.names.map(quoted).join(", ")
-          source.add("  {names}{offer.condition.source()}: seen by {offer.witnesses}\n")
+          odds = if offer.odds.is_empty() {
+            ""
+          } else {
+            ": odds {offer.odds.map(n => "{n}").join(", ")}"
+          }
+
+          source.add("  {names}{offer.condition.source()}: seen by {offer.witnesses}{odds}\n")
         }
       }
     }
@@ -366,6 +404,11 @@ pub fn Sample.chooser(self, path: [Text]) -> Int? { @turn(@step_at(path)).mover 
 
 // The position's turn is called "t" and this number.
 pub fn Sample.step_at(self, path: [Text]) -> Int { @first_play_through(path).turns[path.size] }
+
+// The odds of the path's last action, and the total of those that were available with it.
+pub fn Sample.odds_of(self, path: [Text]) -> (Int, Int) {
+  @first_play_through(path).odds[path.size - 1]
+}
 
 // In the order that they're written.
 pub fn Sample.actions_at(self, path: [Text]) -> Set<Text> {

@@ -1,6 +1,8 @@
 // Reads a game file. README.md describes the format.
 import unicode
-import ./game { Condition, Game, Mistake, Move, Mover, Offer, Payoff, Score, Step, Test, Turn }
+import ./game {
+  Condition, Game, Mistake, Move, Mover, Odds, Offer, Payoff, Score, Step, Test, Turn,
+}
 import ./words { Line, as_written }
 
 const reserved_names: List<Text> = ["chance", "everyone", "nobody"]
@@ -87,6 +89,7 @@ fn read_turn(edit line: Line, game: Game) -> Turn {
 }
 
 // call, fold if opening is bet: seen by Ann
+// high, low: seen by Ann: odds 1, 3
 fn read_offers(edit line: Line, game: Game) -> List<Offer> {
   some(:turn(turn)) = game.steps.last()
     else fail line.mistake("an indented line lists actions, so it has to be under a turn")
@@ -97,10 +100,12 @@ fn read_offers(edit line: Line, game: Game) -> List<Offer> {
   }
 
   witnesses = read_witnesses(edit line, game, turn.mover)
-  actions.map(action => {
+  odds = read_odds(edit line, turn.mover, actions.size)
+  List.filled_by(actions.size, index => {
+    action = actions[index]
     var seen_as = Map<Int, Text>()
     for player, disguise in witnesses { seen_as[player] = disguise else action }
-    move = Move { turn: turn.name, mover: turn.mover, action, seen_as }
+    move = Move { turn: turn.name, mover: turn.mover, action, seen_as, odds: odds[index] }
     Offer { line: line.number, move: Frozen.of(move), condition }
   })
 }
@@ -141,6 +146,32 @@ fn read_witnesses(edit line: Line, game: Game, mover: Mover) -> Map<Int, Text?> 
   witnesses.retain((player, _) => mover != :player(player))
   witnesses
 }
+
+// : odds 1, 3
+//
+// Returns each action's odds, which are none if the line doesn't give any.
+fn read_odds(edit line: Line, mover: Mover, action_count: Size) -> List<Odds?> {
+  if not line.skip(":") { return List.filled(action_count, none) }
+  line.demand("odds")
+  if mover is not :chance { fail line.mistake("only chance's actions can have odds") }
+
+  var odds = List<Odds?>()
+  for word in line.names("an action's odds") {
+    number = parse_odds(word)
+      else fail line.mistake("odds are whole numbers from 1 to 1,000,000, and \"{word}\" isn't one")
+    odds.push(number)
+  }
+
+  if odds.size != action_count {
+    fail line.mistake(
+      "expected odds for {action_count.with_noun("action", "actions")}, but found {odds.size}"
+    )
+  }
+
+  odds
+}
+
+fn parse_odds(word: Str) -> Odds? { Odds.of(try word.parse_digits(10)) }
 
 // score 1, -1 if reply is fold
 fn read_payoff(edit line: Line, game: Game) -> Payoff {

@@ -91,3 +91,33 @@ test "conditions and scores are checked" {
   score = each("lots", "1 2", "0.0000001", "1e13")
   expect refusal(start + "score {score}, 0, 0").starts_with("5: \"{score}\" isn't a score")
 }
+
+const deal = "players Ann\nturn card: chance\n"
+
+fn odds_of(action_lines: Str) -> List<Odds?> {
+  game(deal + action_lines).turn_at(0).offers.map(offer => offer.move.odds)
+}
+
+test "a line of chance's actions may end with odds" {
+  expect odds_of("  a, b: seen by Ann: odds 1, 1000000\n  c: seen by Ann") == [1, 1_000_000, none]
+  expect odds_of("  a: seen by everyone as a card:odds 7 # A comment") == [7]
+}
+
+test "odds is still an ordinary name" {
+  expect odds_of("  odds, long odds: seen by Ann as odds 2") == [none, none]
+  expect odds_of("  odds: seen by Ann as odds: odds 2") == [2]
+}
+
+test "odds have to be chance's, and one whole number in range for each action" {
+  expect refusal(start + "  up: seen by Bob: odds 1") == "5: only chance's actions can have odds"
+  line = deal + "  high, low: seen by Ann: "
+  expect refusal(line + "odds 1") == "3: expected odds for 2 actions, but found 1"
+  expect refusal(line + "odds 1, 3, 2") == "3: expected odds for 2 actions, but found 3"
+  expect refusal(line + "odds") == "3: expected an action's odds, but the line ends"
+  expect refusal(line + "1, 3") == `3: expected "odds", but found "1"`
+  expect refusal(line + "odds 1, 3: odds 1, 3") == `3: expected the end of the line, but found ":"`
+  word =
+    each("0", "-1", "+2", "1000001", "1.5", "2.0", "1e3", "1 2", "many", "99999999999999999999")
+  expect refusal(line + "odds 1, {word}")
+    == "3: odds are whole numbers from 1 to 1,000,000, and \"{word}\" isn't one"
+}

@@ -1,7 +1,7 @@
 // Unfolds a game into every way that it can be played.
 part proofs/tree
 
-import ./game { Game, Mistake, Move, Mover, Score, Step, Turn, is_met }
+import ./game { Game, Mistake, Move, Mover, Odds, Score, Step, Turn, is_met }
 import ./words { as_written }
 
 // The first position is the root, and each position comes before those that it leads to.
@@ -11,7 +11,8 @@ pub data Tree { positions: List<Position>, endings: List<Ending> }
 pub data Position { step: Size, mover: Mover, past: List<Frozen<Move>>, branches: List<Branch> }
 
 // The endings that can follow a branch are side by side, from `first_ending` up to `end_ending`.
-pub data Branch { action: Text, target: Target, first_ending: Size, end_ending: Size }
+// Its `odds` only mean something where chance moves.
+pub data Branch { action: Text, odds: Odds, target: Target, first_ending: Size, end_ending: Size }
 
 pub type Target = position(Size) | ending(Size)
 
@@ -111,6 +112,7 @@ spec fn follows_turn(game: Game, tree: Tree, position: Position) -> Bool {
       if is_met(offer.condition, position.past) {
         any branch in position.branches {
           branch.action == offer.move.action
+            and branch.odds == (offer.move.odds else 1)
             and comes_next(
               game,
               tree,
@@ -196,6 +198,7 @@ fn Tree.grow(edit self, game: Game, first_step: Size, past: [Frozen<Move>]) -> T
           invariant @positions[position].step == step and @positions[position].mover == turn.mover
           invariant every at, branch in @positions[position].branches {
             branch.action == moves[at].action
+              and branch.odds == (moves[at].odds else 1)
               and comes_next(game, self, step + 1, past + [moves[at]], branch.target)
           }
 
@@ -214,7 +217,14 @@ fn Tree.grow(edit self, game: Game, first_step: Size, past: [Frozen<Move>]) -> T
 
           first_ending = @endings.size
           target = @grow(game, step + 1, past + [move])
-          branch = Branch { action: move.action, target, first_ending, end_ending: @endings.size }
+          branch = Branch {
+            action: move.action,
+            odds: move.odds else 1,
+            target,
+            first_ending,
+            end_ending: @endings.size,
+          }
+
           @positions[position].branches.push(branch)
         }
 

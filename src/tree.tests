@@ -124,3 +124,14 @@ test "a careless game is refused exactly when the model finds a flaw, and for th
 
   expect sample.flaws.is_empty()
 }
+
+test "each branch has the model's odds" (seed: Int) {
+  sample = model.drawable(seed).with_odds(seed)
+  for position in unfold(parse.game(sample.source())).positions {
+    path = position.past.map(move => move.action)
+    total = position.branches.sum(branch => Int(branch.odds))
+    for branch in position.branches {
+      expect sample.odds_of(path + [branch.action]) == (branch.odds, total)
+    }
+  }
+}

@@ -1,0 +1,55 @@
+// Exact fractions of any size, so that nothing is rounded until it's written out.
+import big { Integer }
+
+// It's kept in lowest terms, so `==` compares values.
+pub type Ratio { pub readonly numerator: Integer, pub readonly denominator: Integer }
+  claim @denominator.value() > 0
+
+// Whether the ratio is `top` over `bottom`.
+pub spec fn is_quotient(ratio: Ratio, top: Int, bottom: Int) -> Bool {
+  ratio.numerator.value() * bottom == top * ratio.denominator.value()
+}
+
+pub fn Ratio.new(top: Integer, bottom: Integer) -> Ratio {
+  require not bottom.negative and not bottom.is_zero()
+  claim is_quotient(result, top.value(), bottom.value())
+
+  factor = gcd(top, bottom)
+  Ratio { numerator: divide_exactly(top, factor), denominator: divide_exactly(bottom, factor) }
+}
+
+pub fn Ratio.of(top: Int, bottom: Int = 1) -> Ratio {
+  claim is_quotient(result, top, bottom)
+
+  Ratio.new(Integer.from_int(top), Integer.from_int(bottom))
+}
+
+// Rounds halves away from zero. A ratio that rounds to zero has no sign.
+pub fn Ratio.to_fixed(self, places: Size) -> Text {
+  rounded = @times_rounded(10.pow(places))
+  digits = rounded.magnitude.decimal().pad_start(places + 1, '0')
+  point = digits.size - places
+  "{if rounded.negative { "-" } else { "" }}{digits[..point]}.{digits[point..]}"
+}
+
+pub fn Ratio.to_percent(self) -> Text {
+  Ratio.new(@numerator.mul_int(100), @denominator).to_fixed(1) + "%"
+}
+
+fn Ratio.times_rounded(self, scale: Int) -> Integer {
+  @numerator.mul_int(scale).div_rounded(@denominator, :half_up) else panic("no denominator is 0")
+}
+
+pub fn gcd(first: Integer, second: Integer) -> Integer {
+  claim result.value() >= 0
+
+  first.magnitude.gcd(second.magnitude).to_integer()
+}
+
+pub fn divide_exactly(number: Integer, factor: Integer) -> Integer {
+  claim result.value() * factor.value() == number.value()
+
+  division = number.div_rem_truncated(factor) else panic("no factor is 0")
+  if not division.remainder.is_zero() { panic("a factor leaves no remainder") }
+  division.quotient
+}

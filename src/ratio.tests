@@ -1,0 +1,24 @@
+test "equal fractions are the same ratio" (top: i16, bottom: u16, factor: u16) {
+  expect Ratio.of(Int(top) * (Int(factor) + 1), (Int(bottom) + 1) * (Int(factor) + 1))
+    == Ratio.of(top, Int(bottom) + 1)
+}
+
+test "halves are rounded away from zero, and all else to the nearest" {
+  expect Ratio.of(10_005, 10_000).to_fixed(3) == "1.001"
+  expect Ratio.of(-10_005, 10_000).to_fixed(3) == "-1.001"
+  expect Ratio.of(10_004_999, 10_000_000).to_fixed(3) == "1.000"
+  expect Ratio.of(-2, 3).to_fixed(3) == "-0.667"
+  expect Ratio.of(-99_995, 10_000).to_fixed(3) == "-10.000"
+  expect Ratio.of(Int.max_value()).to_fixed(3) == "9223372036854775807.000"
+}
+
+test "nothing is written as a negative zero" {
+  expect Ratio.of(each(0, -1, -4, 4), 10_000).to_fixed(3) == "0.000"
+  expect Ratio.of(-5, 10_000).to_fixed(3) == "-0.001"
+}
+
+test "a percentage has one decimal" {
+  expect [0, 1, 15, 16].map(top => Ratio.of(top, 16).to_percent())
+    == ["0.0%", "6.3%", "93.8%", "100.0%"]
+  expect Ratio.of(1_000_000, 1_000_001).to_percent() == "100.0%"
+}

@@ -63,7 +63,7 @@ that applies. There are more games in examples/.
   something happened but not what, disguise it.
 - **Odds** are whole numbers from 1 to 1,000,000, as in `high, low: seen by Ann: odds 1, 3`. A line
   without them gives each action 1. An action's probability is its odds over the total of those that
-  are available at that position.
+  are available at that position. In a turn with any odds, each branch shows its percentage.
 - **Conditions** test earlier turns, as in `if card is queen or king and reply is not fold`. An `or`
   can also start a whole alternative, as in `if reply is call or opening is check`, and an `and`
   only joins tests within one alternative. `card is not queen or king` means neither. A turn that

@@ -6,8 +6,16 @@ pub data Tag { source: Text, text: Text, groups: Text, order: Size }
 
 pub data Spot { x: Int, y: Int }
 
-// `note` is what's written under the line.
-pub data DrawnBranch { from: Spot, to: Spot, line: Tag, label: Tag, note: Tag?, is_dimmed: Bool }
+// `percentage` is what follows the label, and `note` is what's written under the line.
+pub data DrawnBranch {
+  from: Spot,
+  to: Spot,
+  line: Tag,
+  label: Tag,
+  percentage: Tag?,
+  note: Tag?,
+  is_dimmed: Bool,
+}
 
 pub data Heading { name: Tag, caption: Tag }
 
@@ -68,7 +76,9 @@ fn read_tags(svg: Str) -> List<Tag> {
 // `tags` starts with those in the branch's group.
 fn read_branch(group: Tag, tags: [Tag]) -> DrawnBranch {
   (line, label) = (tags[0], tags[1])
-  note: Tag? = if tags[3].source == "/g" { none } else { tags[3] }
+  percentage: Tag? = if tags[3].get("class") == "percentage" { tags[3] } else { none }
+  next = tags[if percentage is none { 3 } else { 5 }]
+  note: Tag? = if next.source == "/g" { none } else { next }
   path = line.get("d").words().list()
   from = Spot { x: to_number(path[1]), y: to_number(path[2]) }
   bend = Spot { x: to_number(path[path.size - 4]), y: to_number(path[path.size - 3]) }
@@ -76,11 +86,23 @@ fn read_branch(group: Tag, tags: [Tag]) -> DrawnBranch {
 
   // The words sit on the line's last, level stretch, so they can't be taken for another branch's.
   expect bend.x <= label.number("x") < to.x and 0 < to.y - label.number("y") < 8
+  if percentage is some(after) {
+    expect label.number("x") < after.number("x") < to.x and after.get("y") == label.get("y")
+  }
+
   if note is some(below) {
     expect below.number("x") == label.number("x") and 8 < below.number("y") - to.y < 16
   }
 
-  DrawnBranch { from, to, line, label, note, is_dimmed: group.get("class") == "dimmed branch" }
+  DrawnBranch {
+    from,
+    to,
+    line,
+    label,
+    percentage,
+    note,
+    is_dimmed: group.get("class") == "dimmed branch",
+  }
 }
 
 pub fn read_svg(svg: Str) -> Drawing {

@@ -41,6 +41,8 @@ pub fn Step.line(self) -> Int {
   }
 }
 
+pub fn Turn.has_odds(self) -> Bool { @offers.any(offer => offer.move.odds is not none) }
+
 pub fn Condition.always() -> Condition { Condition { alternatives: [[]] } }
 
 // What a condition means. A turn that was skipped has no move, so it `is not` any action.

@@ -23,8 +23,8 @@ pub data Point { x: Int, y: Int }
 pub data Extent { low: Int, high: Int }
 
 // From left to right, a column has lanes, its positions, more lanes, the curves of their branches,
-// and the labels.
-pub data Column { x: Int, fan_start: Int, fan_end: Int, label_end: Int }
+// and the labels. If its branches show percentages, those follow the labels' names.
+pub data Column { x: Int, fan_start: Int, fan_end: Int, percent_end: Int?, label_end: Int }
 
 pub data Layout {
   grid: Grid,
@@ -46,9 +46,16 @@ pub fn Layout.new(analysis: Analysis) -> Layout {
     x = left + plan.lane_count(step, :left) * strip_pitch + clearance
     fan_start = x + clearance + plan.lane_count(step, :right) * strip_pitch
     fan_end = fan_start + fan_width(analysis.tree, heights, positions)
-    label_end =
+    var label_end =
       max(fan_end + label_width(analysis, positions), x - clearance + heading_width(analysis, step))
-    columns[step] = Column { x, fan_start, fan_end, label_end }
+    var percent_end: Int? = none
+    if analysis.game.turn_at(step).has_odds() {
+      end = fan_end + width_with_percentages(analysis.tree, positions)
+      percent_end = end
+      label_end = max(label_end, end + label_padding)
+    }
+
+    columns[step] = Column { x, fan_start, fan_end, percent_end, label_end }
     left = label_end + label_padding
   }
 
@@ -127,6 +134,17 @@ fn label_width(analysis: Analysis, positions: [Size]) -> Int {
   }
 
   width + label_padding
+}
+
+fn width_with_percentages(tree: Tree, positions: [Size]) -> Int {
+  var width = 0
+  for position in positions {
+    for branch in tree.positions[position].branches {
+      width = max(width, Font.body.width(branch.action))
+    }
+  }
+
+  width + label_padding + Font.note.width("100.0%")
 }
 
 fn heading_width(analysis: Analysis, step: Size) -> Int {

@@ -410,6 +410,11 @@ pub fn Sample.odds_of(self, path: [Text]) -> (Int, Int) {
   @first_play_through(path).odds[path.size - 1]
 }
 
+// Whether any line of this position's turn has odds.
+pub fn Sample.has_odds_at(self, path: [Text]) -> Bool {
+  @turn(@step_at(path)).offers.any(offer => not offer.odds.is_empty())
+}
+
 // In the order that they're written.
 pub fn Sample.actions_at(self, path: [Text]) -> Set<Text> {
   Set.of(@plays_through(path).map(play => play.actions[path.size]))

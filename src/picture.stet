@@ -6,6 +6,7 @@ import ./key { Entry }
 import ./layout { Layout, Point, clearance, dimming_note, row_height }
 import ./outline
 import ./palette
+import ./ratio { Ratio }
 import ./tree { Branch }
 import ./typography { Font, aligned_scores }
 
@@ -122,20 +123,23 @@ fn branches(analysis: Analysis, layout: Layout) -> Html {
   var dimmed: Html = "", others: Html = ""
   for index, position in analysis.tree.positions {
     column = layout.columns[position.step]
-    for branch in position.branches {
+    shares: List<Ratio> = if column.percent_end is none { [] } else { position.probabilities() }
+    for at, branch in position.branches {
       x = column.fan_end
       y = layout.heights.of(branch.target)
+      var label: Html = "<text x=\"{x}\" y=\"{y - 5}\">{branch.action}</text>"
+      if column.percent_end is some(end) { label.add(percentage(end, y - 5, shares[at])) }
       if analysis.better_than(index, branch.action) is some(alternative) {
         dimmed.add("""
           <g class="dimmed branch" fill="{palette.dimmed_text}">{branch_line(layout, index, branch, palette.dimmed_line)}
-          <text x="{x}" y="{y - 5}">{branch.action}</text>
+          {label}
           <text x="{x}" y="{y + 12}" font-size="{Font.note.size}" font-style="italic">{dimming_note(alternative)}</text></g>
 
           """)
       } else {
         others.add("""
           <g class="branch">{branch_line(layout, index, branch, palette.color(position.mover))}
-          <text x="{x}" y="{y - 5}">{branch.action}</text></g>
+          {label}</g>
 
           """)
       }
@@ -143,6 +147,10 @@ fn branches(analysis: Analysis, layout: Layout) -> Html {
   }
 
   "{dimmed}{others}"
+}
+
+fn percentage(end: Int, y: Int, share: Ratio) -> Html {
+  "\n<text class=\"percentage\" x=\"{end}\" y=\"{y}\" font-size=\"{Font.note.size}\" text-anchor=\"end\">{share.to_percent()}</text>"
 }
 
 // Runs from a position to the next one, or all the way to the scores.

@@ -25,6 +25,48 @@ test "only a dimmed branch has a note, which names the first action that beats i
   }
 }
 
+test "just the branches of a turn with odds show percentages, which are the model's" (seed: Int) {
+  sample = model.drawable(seed).with_odds(seed)
+  for path, branch in drawn(sample.source()).branches {
+    (odds, total) = sample.odds_of(path)
+    tenths = (2000 * odds + total) / (2 * total)
+    expected: Text? = if sample.has_odds_at(path[..path.size - 1]) {
+      "{tenths / 10}.{tenths % 10}%"
+    } else {
+      none
+    }
+
+    expect branch.percentage?.text == expected
+  }
+}
+
+test "a percentage is out of what's available, on lines with odds or without" {
+  picture = drawn("""
+    players Ann
+    turn coin: chance
+      heads, tails: seen by Ann
+    turn card: chance
+      ace, king: seen by Ann
+      joker if coin is heads: seen by Ann: odds 14
+    score 0
+    """)
+  shown =
+    picture.branches.filter_map((path, branch) => "{path.join(" ")} {try branch.percentage?.text}")
+  expect shown.sorted() == [
+    "heads ace 6.3%", "heads joker 87.5%", "heads king 6.3%", "tails ace 50.0%", "tails king 50.0%",
+  ]
+}
+
+test "odds change no enclosure, number, dimming or order" (seed: Int) {
+  sample = model.drawable(seed)
+  (before, after) = (drawn(sample.source()), drawn(sample.with_odds(seed).source()))
+  expect enclosed(after) == enclosed(before) and after.dimmed == before.dimmed
+  for path, branch in after.branches { expect branch.to.y == before.branches[path].to.y }
+  for path, spot in after.positions {
+    expect after.key_at(spot) == before.key_at(before.positions[path])
+  }
+}
+
 test "a dimmed branch is pale, and any other has its mover's full color" (seed: Int) {
   picture = drawn(model.drawable(seed).source())
   for _, branch in picture.branches {
@@ -283,6 +325,10 @@ fn expect_legible(picture: Drawing) {
 
 test "all the words and markers are on the page, and none overlap" (seed: Int) {
   expect_legible(drawn(model.drawable(seed).source()))
+}
+
+test "nor do any with odds" (seed: Int) {
+  expect_legible(drawn(model.drawable(seed).with_odds(seed).source()))
 }
 
 test "there's room for any one name to be very long" {

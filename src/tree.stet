@@ -2,6 +2,7 @@
 part proofs/tree
 
 import ./game { Game, Mistake, Move, Mover, Odds, Score, Step, Turn, is_met }
+import ./ratio { Ratio }
 import ./words { as_written }
 
 // The first position is the root, and each position comes before those that it leads to.
@@ -23,6 +24,12 @@ pub fn Position.offers(self, action: Str) -> Bool {
   claim result == any branch in @branches { branch.action == action }
 
   @branches.any(branch => branch.action == action)
+}
+
+// How likely chance is to take each branch.
+pub fn Position.probabilities(self) -> List<Ratio> {
+  total = @branches.sum(branch => Int(branch.odds))
+  @branches.map(branch => Ratio.of(branch.odds, total))
 }
 
 // Whether some path of branches goes from `target` to this ending. It doesn't look at their ranges.

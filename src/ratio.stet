@@ -24,6 +24,17 @@ pub fn Ratio.of(top: Int, bottom: Int = 1) -> Ratio {
   Ratio.new(Integer.from_int(top), Integer.from_int(bottom))
 }
 
+pub fn Ratio.is_zero(self) -> Bool { @numerator.is_zero() }
+
+pub fn Ratio.add(self, other: Ratio) -> Ratio {
+  top = @numerator.mul(other.denominator).add(other.numerator.mul(@denominator))
+  Ratio.new(top, @denominator.mul(other.denominator))
+}
+
+pub fn Ratio.mul(self, other: Ratio) -> Ratio {
+  Ratio.new(@numerator.mul(other.numerator), @denominator.mul(other.denominator))
+}
+
 // Rounds halves away from zero. A ratio that rounds to zero has no sign.
 pub fn Ratio.to_fixed(self, places: Size) -> Text {
   rounded = @times_rounded(10.pow(places))

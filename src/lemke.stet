@@ -1,0 +1,108 @@
+// Lemke's method, in exact arithmetic. Given a sum for each of some unknowns, it finds values such
+// that no unknown or sum is negative, and each unknown is 0 unless its sum is.
+//
+// It starts with every unknown at 0, and with just enough help added to some of the sums that none
+// is negative. It then swaps one variable at a time into the basis, which is the variables that
+// may be above 0, until no help is needed.
+import big { Integer }
+import ./linear { Sum }
+import ./ratio { Ratio }
+
+// The sum's variables are the unknowns, which are numbered as the rows are.
+pub data Row { sum: Sum, gets_help: Bool } where gets_help or not sum.constant.negative
+
+// At least one of the two is 0.
+pub data Pair { unknown: Ratio, sum: Ratio }
+
+// Says that `zero` is 0. No other equation has its basic variable.
+data Equation { basic: Int, zero: Sum }
+
+// With n rows, the variables are the n unknowns, then one for each sum, and then the help.
+type Tableau { equations: List<Equation> }
+
+// The method can't solve every such problem, and returns none if it finds no way on.
+pub fn solve(rows: [Row]) -> List<Pair>? {
+  var tableau = Tableau.new(rows)
+  if rows.all(row => not row.sum.constant.negative) { return tableau.pairs() }
+
+  help = 2 * rows.size
+  var entering = help
+  loop {
+    leaving = tableau.pivot(try tableau.tightest(entering, is_first: entering == help), entering)
+    if leaving == help { return tableau.pairs() }
+
+    // Neither of a pair is in the basis now, so the other one may rise.
+    entering = (leaving + rows.size) % (2 * rows.size)
+  }
+}
+
+// A basic variable's coefficient is always negative, so it rises with the rest of its equation.
+fn Tableau.new(rows: [Row]) -> Tableau {
+  equations = List.filled_by(rows.size, index => {
+    var zero = rows[index].sum
+    zero.subtract(Sum.of_variable(rows.size + index))
+    if rows[index].gets_help { zero.add(Sum.of_variable(2 * rows.size)) }
+    Equation { basic: rows.size + index, zero }
+  })
+
+  Tableau { equations }
+}
+
+// The equation whose basic variable falls to 0 first as `entering` rises. In the first step, it's
+// the one that rises to 0 last.
+fn Tableau.tightest(self, entering: Int, is_first: Bool) -> Size? {
+  var tightest: Size? = none
+  for index, equation in @equations {
+    coefficient = equation.zero.terms.get(entering) else continue
+    if not coefficient.negative and not is_first { continue }
+    if tightest is some(best) and @is_tighter(@equations[best].zero, equation.zero, entering) {
+      continue
+    }
+
+    tightest = index
+  }
+
+  tightest
+}
+
+// Ties are common, and could send the method around in circles. So they're broken as if each row's
+// constant were a little larger, by an amount that dwarfs the next row's.
+fn Tableau.is_tighter(self, first: Sum, second: Sum, entering: Int) -> Bool {
+  (first_rate, second_rate) = (first.terms[entering].abs(), second.terms[entering].abs())
+  by_constant = first.constant.mul(second_rate).compare(second.constant.mul(first_rate))
+  if by_constant != 0 { return by_constant < 0 }
+
+  // An equation has each of those amounts as many times as it subtracts that row's sum.
+  rows = @equations.size
+  sums = (first.terms.keys() + second.terms.keys()).filter(variable => rows <= variable < 2 * rows)
+  for sum in sums.sorted() {
+    by_sum =
+      first.coefficient(sum).mul(second_rate).compare(second.coefficient(sum).mul(first_rate))
+    if by_sum != 0 { return by_sum > 0 }
+  }
+
+  panic("no equation is a multiple of another")
+}
+
+// Makes `entering` this equation's basic variable, and returns the one that it replaces.
+fn Tableau.pivot(edit self, index: Size, entering: Int) -> Int {
+  var zero = Sum.zero()
+  chosen = @equations[index].zero
+  if chosen.terms[entering].negative { zero.add(chosen) } else { zero.subtract(chosen) }
+  for at, edit equation in @equations {
+    if at != index and equation.zero.terms.has(entering) { equation.zero.eliminate(entering, zero) }
+  }
+
+  replace(edit @equations[index], Equation { basic: entering, zero }).basic
+}
+
+fn Tableau.pairs(self) -> List<Pair> {
+  rows = @equations.size
+  var values = List.filled(2 * rows, Ratio.of(0))
+  for equation in @equations {
+    values[equation.basic] =
+      Ratio.new(equation.zero.constant, equation.zero.terms[equation.basic].neg())
+  }
+
+  List.filled_by(rows, index => Pair { unknown: values[index], sum: values[rows + index] })
+}

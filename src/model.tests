@@ -76,9 +76,29 @@ pub fn drawable(seed: Int) -> Sample {
   if seed % 2 != 0 and uneven.is_consistent() { uneven } else { sample(seed) }
 }
 
-pub fn sample(seed: Int, style: Style = :regular, max_turns: Int = 6) -> Sample {
+// A game of two players with odds, which isn't refused. In half of them, one's gain is the other's
+// loss, which makes them mix their actions more often.
+pub fn duel(seed: Int, max_turns: Int = 6) -> Sample {
   var rng = random.new(seed)
-  player_count = 1 + rng.below(3)
+  var duel = sample(seed, if rng.chance(0.5) { :uneven } else { :tangled }, max_turns, players: 2)
+  if not duel.is_consistent() { duel = sample(seed, :regular, max_turns, players: 2) }
+  if rng.chance(0.5) {
+    for edit step in duel.steps {
+      if edit step.kind is :score(scores) { scores[1] = 1_000_000 - scores[0] }
+    }
+  }
+
+  duel.with_odds(seed)
+}
+
+pub fn sample(
+  seed: Int,
+  style: Style = :regular,
+  max_turns: Int = 6,
+  players: Int? = none,
+) -> Sample {
+  var rng = random.new(seed)
+  player_count = players else (1 + rng.below(3))
   usual_counts = List.filled_by(player_count, _ => 2 + rng.below(4) / 3)
   units = List.filled_by(player_count, _ => score_units[rng.below(score_units.size)])
   var sample = Sample { player_count }

@@ -35,6 +35,15 @@ pub fn Ratio.mul(self, other: Ratio) -> Ratio {
   Ratio.new(@numerator.mul(other.numerator), @denominator.mul(other.denominator))
 }
 
+pub fn Ratio.div(self, positive: Ratio) -> Ratio {
+  Ratio.new(@numerator.mul(positive.denominator), @denominator.mul(positive.numerator))
+}
+
+pub fn Ratio.max(self, other: Ratio) -> Ratio {
+  is_less = @numerator.mul(other.denominator).compare(other.numerator.mul(@denominator)) < 0
+  if is_less { other } else { self }
+}
+
 // Rounds halves away from zero. A ratio that rounds to zero has no sign.
 pub fn Ratio.to_fixed(self, places: Size) -> Text {
   rounded = @times_rounded(10.pow(places))

@@ -3,11 +3,13 @@ test "equal fractions are the same ratio" (top: i16, bottom: u16, factor: u16) {
     == Ratio.of(top, Int(bottom) + 1)
 }
 
-test "sums and products are exact" (a: i16, b: u16, c: i16, d: u16) {
+test "arithmetic is exact" (a: i16, b: u16, c: i16, d: u16) {
   (below_a, below_c) = (Int(b) + 1, Int(d) + 1)
   (first, second) = (Ratio.of(a, below_a), Ratio.of(c, below_c))
   expect first.add(second) == Ratio.of(a * below_c + c * below_a, below_a * below_c)
   expect first.mul(second) == Ratio.of(Int(a) * c, below_a * below_c)
+  expect first.div(Ratio.of(below_c, 7)) == Ratio.of(7 * Int(a), below_a * below_c)
+  expect first.max(second) == if a * below_c > c * below_a { first } else { second }
 }
 
 test "halves are rounded away from zero, and all else to the nearest" {

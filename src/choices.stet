@@ -66,5 +66,8 @@ pub fn Choices.new(analysis: Analysis) -> Choices {
   Choices { count: 2 + numbers.size, decisions, positions, endings }
 }
 
+// There's always at least one.
+pub fn Decision.undimmed(self) -> List<Choice> { @choices.filter(choice => not choice.is_dimmed) }
+
 // What a score at this trail's end adds to a player's expectation, if both make all its choices.
 pub fn Trail.stake(self, score: Score) -> Ratio { @chance.mul(Ratio.of(score.units, 1_000_000)) }

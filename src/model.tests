@@ -76,19 +76,38 @@ pub fn drawable(seed: Int) -> Sample {
   if seed % 2 != 0 and uneven.is_consistent() { uneven } else { sample(seed) }
 }
 
-// A game of two players with odds, which isn't refused. In half of them, one's gain is the other's
-// loss, which makes them mix their actions more often.
+// A game of two players with odds, which isn't refused. Half of them are standoffs.
 pub fn duel(seed: Int, max_turns: Int = 6) -> Sample {
-  var rng = random.new(seed)
-  var duel = sample(seed, if rng.chance(0.5) { :uneven } else { :tangled }, max_turns, players: 2)
-  if not duel.is_consistent() { duel = sample(seed, :regular, max_turns, players: 2) }
-  if rng.chance(0.5) {
-    for edit step in duel.steps {
-      if edit step.kind is :score(scores) { scores[1] = 1_000_000 - scores[0] }
-    }
+  if seed % 2 == 0 { return standoff(seed, max_turns).with_odds(seed) }
+  uneven = sample(seed, :uneven, max_turns, players: 2)
+  duel = if uneven.is_consistent() { uneven } else { sample(seed, :regular, max_turns, players: 2) }
+  duel.with_odds(seed)
+}
+
+// The players take turns, often in secret, and one's gain is the other's loss, or nearly. So they
+// often have to mix their actions, as they seldom do in the other games.
+fn standoff(seed: Int, max_turns: Int) -> Sample {
+  var rng = random.new(seed), sample = Sample { player_count: 2 }
+  wider = 2 + rng.below(2)
+  for index in 0..max_turns - rng.below(2) {
+    mover: Int? = if rng.chance(0.2) { none } else { index % 2 }
+    count = if mover == 1 { wider } else { 2 }
+    turn =
+      sample.random_turn(edit rng, mover, count, if rng.chance(0.7) { :tangled } else { :regular })
+    sample.steps.push(SampleStep { kind: :turn(turn), condition: SampleCondition {} })
   }
 
-  duel.with_odds(seed)
+  sample.play_all()
+  slack = 1 + 2 * rng.below(2)
+  for play in sample.plays {
+    score = rng.below(9) - 4
+    scores = [score, rng.below(slack) - score].map(whole => whole * 1_000_000)
+    sample.steps.push(SampleStep { kind: :score(scores), condition: just_this(play) })
+  }
+
+  sample.play_all()
+  sample.index_positions()
+  sample
 }
 
 pub fn sample(

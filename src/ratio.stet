@@ -60,6 +60,16 @@ fn Ratio.times_rounded(self, scale: Int) -> Integer {
   @numerator.mul_int(scale).div_rounded(@denominator, :half_up) else panic("no denominator is 0")
 }
 
+// Multiplies them all by the least number that makes them whole.
+pub fn to_whole_numbers(ratios: [Ratio]) -> List<Integer> {
+  var scale = Integer.from_int(1)
+  for ratio in ratios {
+    scale = scale.mul(divide_exactly(ratio.denominator, gcd(scale, ratio.denominator)))
+  }
+
+  ratios.map(ratio => ratio.numerator.mul(divide_exactly(scale, ratio.denominator)))
+}
+
 pub fn gcd(first: Integer, second: Integer) -> Integer {
   claim result.value() >= 0
 

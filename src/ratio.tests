@@ -31,3 +31,6 @@ test "a percentage has one decimal" {
     == ["0.0%", "6.3%", "93.8%", "100.0%"]
   expect Ratio.of(1_000_000, 1_000_001).to_percent() == "100.0%"
 }
+
+expect to_whole_numbers([Ratio.of(1, 4), Ratio.of(0), Ratio.of(-5, 6)])
+  == [3, 0, -10].map(number => Integer.from_int(number))

@@ -1,0 +1,87 @@
+// Finds a stable plan, by posing it as a problem for Lemke's method.
+//
+// Each choice has a weight, which is the product of its share and those of its player's choices
+// before it, and a regret, which is how far its gain falls short of its enclosure's best. A plan is
+// stable if each choice has no weight or no regret, and both are linear in the unknowns. In each
+// enclosure, the first choice takes the weight that the others leave, and its regret is the
+// unknown. For the others, the weight is.
+//
+// The help is a penalty on those others. Weights are bounded, so the method could only fail by
+// raising the penalty forever. But a large penalty only allows the plan that it started with.
+//
+// Dimmed choices are left out. The plan is still stable with them, since each loses to another.
+import big { Integer }
+import ./analysis { Analysis }
+import ./choices { Choice, Choices, Decision }
+import ./lemke { Pair, Row }
+import ./linear { Sum }
+import ./ratio { Ratio, to_whole_numbers }
+import ./split { Split }
+
+pub fn find(analysis: Analysis, choices: Choices) -> List<Split> {
+  pairs = lemke.solve(rows_of(analysis, choices)) else panic("every game has a stable plan")
+  choices.decisions.map(decision => split_of(decision.undimmed(), pairs))
+}
+
+// Rows and unknowns are numbered as the choices are. Those that aren't needed stay at 0.
+fn rows_of(analysis: Analysis, choices: Choices) -> List<Row> {
+  weights = weights_of(choices)
+  var gains = List.filled(choices.count, Sum.zero())
+  for player in 0..2 {
+    // Scaling all of a player's scores alike doesn't change what she prefers.
+    stakes = to_whole_numbers(List.filled_by(choices.endings.size, ending => {
+      choices.endings[ending].stake(analysis.tree.endings[ending].scores[player])
+    }))
+
+    for ending, trail in choices.endings {
+      gains[trail.latest[player]].add_times(weights[trail.latest[1 - player]], stakes[ending])
+    }
+  }
+
+  var rows = List.filled(choices.count, Row { sum: Sum.zero(), gets_help: false })
+  for decision in choices.decisions.reversed() {
+    open = decision.undimmed()
+    first = open[0].number
+    rows[first] = Row { sum: weights[first], gets_help: false }
+    var best = gains[first]
+    best.add(Sum.of_variable(first))
+    for other in open[1..] {
+      var regret = best
+      regret.subtract(gains[other.number])
+      rows[other.number] = Row { sum: regret, gets_help: true }
+    }
+
+    gains[decision.after].add(best)
+  }
+
+  rows
+}
+
+fn weights_of(choices: Choices) -> List<Sum> {
+  var weights = List.filled(2, Sum.of_constant(Integer.from_int(1)))
+  weights.grow_to(choices.count, Sum.zero())
+  for decision in choices.decisions {
+    open = decision.undimmed()
+    var rest = weights[decision.after]
+    for other in open[1..] {
+      weights[other.number] = Sum.of_variable(other.number)
+      rest.subtract(weights[other.number])
+    }
+
+    weights[open[0].number] = rest
+  }
+
+  weights
+}
+
+fn split_of(open: [Choice], pairs: [Pair]) -> Split {
+  var weights = open.map(choice => pairs[choice.number].unknown)
+  weights[0] = pairs[open[0].number].sum
+
+  // If the player's own choices keep her from here, no split can change what anyone gets.
+  if weights.all(weight => weight.is_zero()) { weights[0] = Ratio.of(1) }
+
+  var parts = Map<Text, Integer>()
+  for at, part in to_whole_numbers(weights) { parts[open[at].action] = part }
+  Split.new(parts)
+}

@@ -1,0 +1,31 @@
+// A stable plan for a game of two players, and what it's worth.
+import ./analysis { Analysis }
+import ./appraisal { Appraisal }
+import ./choices { Choices }
+import ./equilibrium
+import ./game { Mistake }
+import ./split { Split }
+
+pub type Solution {
+  pub readonly choices: Choices,
+  pub readonly plan: List<Split>,  // for each enclosure
+  pub readonly appraisal: Appraisal,
+}
+
+pub fn Solution.new(analysis: Analysis) -> Solution {
+  count = analysis.game.players.size
+  if count != 2 {
+    fail Mistake {
+      line: none,
+      message: "only a game of two players can be solved, and this one has {count}",
+    }
+  }
+
+  choices = Choices.new(analysis)
+  plan = equilibrium.find(analysis, choices)
+
+  // The appraisal knows nothing of how the plan was found, and lets players take dimmed actions.
+  appraisal = Appraisal.new(analysis, choices, plan)
+  if not appraisal.is_stable() { panic("the plan that was found isn't stable") }
+  Solution { choices, plan, appraisal }
+}

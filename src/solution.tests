@@ -1,0 +1,70 @@
+import ./model { Sample }
+import ./ratio { Ratio }
+import ./stakes { Shares, Stakes }
+
+const kuhn: [u8] = embed "../examples/kuhn.game"
+
+fn solve(source: Str) -> Solution { Solution.new(Analysis.new(source, effort: 0)) }
+
+// Expects each position's shares to add up to 1, to match its look-alikes', and to leave out the
+// actions that the model dims.
+fn checked_shares(sample: Sample) -> Shares {
+  analysis = Analysis.new(sample.source(), effort: 30_000)
+  solution = Solution.new(analysis)
+  var shares: Shares = Map()
+  for position, enclosure in analysis.enclosure_of {
+    path = analysis.tree.positions[position].past.map(move => move.action)
+    known = sample.knowledge(path) else panic("a player chooses here")
+    var total = Ratio.of(0)
+    for action in sample.actions_at(path) {
+      share = solution.plan[enclosure].share(action)
+      expect shares.get_or_insert((known, action), share) == share
+      expect not share.numerator.negative
+      if sample.is_dimmed(path, action) { expect share.is_zero() }
+      total = total.add(share)
+    }
+
+    expect total == Ratio.of(1)
+  }
+
+  shares
+}
+
+test "no way of playing beats the plan, for either player" {
+  set_time_limit(120s)
+  var tried = 0, mixed = 0
+  for seed in 0..600 {
+    sample = model.duel(seed, max_turns: 4)
+    shares = checked_shares(sample)
+    stakes = Stakes.of(sample, shares) else continue
+    for player in 0..2 { expect stakes.best(player) == stakes.expected(player) }
+    tried += 1
+    if shares.any((_, share) => share.denominator.to_int() != 1) { mixed += 1 }
+  }
+
+  expect tried >= 400 and mixed >= 50
+}
+
+// These are too large for the model to try, but Solution.new panics if its plan isn't stable.
+test "larger games get stable plans, which give dimmed actions nothing" (seed: Int) {
+  _ = checked_shares(model.duel(seed))
+}
+
+test "Kuhn poker is worth its known eighteenth" {
+  expect solve(kuhn.utf8_lossy()).appraisal.expected == [Ratio.of(-1, 18), Ratio.of(1, 18)]
+}
+
+test "a game in which neither player chooses has an empty plan" {
+  solution = solve(
+    "players A, B\nturn t: chance\n  x, y: seen by A: odds 1, 2\nscore 3, 1 if t is x\nscore 0, 1"
+  )
+  expect solution.plan.is_empty() and solution.appraisal.expected == [Ratio.of(1), Ratio.of(1)]
+}
+
+test "only a game of two players can be solved" {
+  (players, scores, count) = each(("A", "0", 1), ("A, B, C", "0, 0, 0", 3))
+  expect solve("players {players}\nturn t: A\n  x: seen by nobody\nscore {scores}") fails Mistake {
+    line: none,
+    message: "only a game of two players can be solved, and this one has {count}",
+  }
+}

@@ -36,7 +36,7 @@ pub data Layout {
 
 pub data Heights { positions: List<Int>, endings: List<Int>, total: Int }
 
-pub fn Layout.new(analysis: Analysis) -> Layout {
+pub fn Layout.new(analysis: Analysis, is_solved: Bool = false) -> Layout {
   grid = Grid.new(analysis.tree)
   plan = Plan.new(grid, analysis.enclosures)
   heights = Heights.new(analysis.tree, grid, plan)
@@ -49,7 +49,7 @@ pub fn Layout.new(analysis: Analysis) -> Layout {
     var label_end =
       max(fan_end + label_width(analysis, positions), x - clearance + heading_width(analysis, step))
     var percent_end: Int? = none
-    if analysis.game.turn_at(step).has_odds() {
+    if is_solved or analysis.game.turn_at(step).has_odds() {
       end = fan_end + width_with_percentages(analysis.tree, positions)
       percent_end = end
       label_end = max(label_end, end + label_padding)

@@ -7,13 +7,16 @@ import ./layout { Layout, Point, clearance, dimming_note, row_height }
 import ./outline
 import ./palette
 import ./ratio { Ratio }
+import ./solution { Solution }
 import ./tree { Branch }
-import ./typography { Font, aligned_scores }
+import ./typography { Font, aligned_scores, expected_score }
 
 const margin = 28
 const title_height = 44
 const heading_height = 44
 const score_padding = 14
+const expectation_height = 40
+const expectation_caption = "expected"
 const marker_radius = 9
 const chance_radius = 6
 const key_line_height = 24
@@ -24,10 +27,10 @@ const key_caption = "Positions with the same number look the same to the player 
 // A part of the picture, and how far right and down it reaches.
 data Part { svg: Html, right: Int, bottom: Int }
 
-pub fn draw(analysis: Analysis) -> Text {
-  layout = Layout.new(analysis)
+pub fn draw(analysis: Analysis, solution: Solution? = none) -> Text {
+  layout = Layout.new(analysis, is_solved: solution is not none)
   title = analysis.game.title else ""
-  scores = score_table(analysis, layout)
+  scores = score_table(analysis, layout, solution)
   entries = key.entries(analysis, layout)
   key_part = key_table(entries, scores.right, scores.bottom + key_gap)
   top = margin + heading_height + if title.is_empty() { 0 } else { title_height }
@@ -38,7 +41,7 @@ pub fn draw(analysis: Analysis) -> Text {
     <rect width="{width}" height="{height}" fill="white"/>
     <text class="title" x="{margin}" y="{margin + 18}" font-size="{Font.title.size}">{title}</text>
     <g transform="translate({margin} {top})">
-    {scores.svg}{headings(analysis, layout)}{outlines(analysis, layout)}{branches(analysis, layout)}{markers(analysis, layout, entries)}{key_part.svg}</g>
+    {scores.svg}{headings(analysis, layout)}{outlines(analysis, layout)}{branches(analysis, layout, solution)}{markers(analysis, layout, entries)}{key_part.svg}</g>
     </svg>
 
     """
@@ -46,12 +49,17 @@ pub fn draw(analysis: Analysis) -> Text {
 }
 
 // Has a column for each player, and stripes that lead the eye from each ending to its row.
-fn score_table(analysis: Analysis, layout: Layout) -> Part {
+fn score_table(analysis: Analysis, layout: Layout, solution: Solution?) -> Part {
   var svg: Html = "", right = layout.width
   for player, name in analysis.game.players {
     scores = aligned_scores(analysis.tree.endings.map(ending => ending.scores[player]))
     var width = Font.heading.width(name)
     for score in scores { width = max(width, Font.body.width(score)) }
+    expected = solution.map(solved => expected_score(solved.appraisal.expected[player]))
+    if expected is some(text) {
+      width = max(width, max(Font.body.width(text), Font.note.width(expectation_caption)))
+    }
+
     right += score_padding + max(width, Font.note.width("score"))
     svg.add(
       "<g text-anchor=\"end\">{heading(right, name, "score", palette.color(:player(player)))}"
@@ -60,6 +68,10 @@ fn score_table(analysis: Analysis, layout: Layout) -> Part {
       svg.add(
         "<text class=\"score\" x=\"{right}\" y=\"{layout.heights.endings[ending] + 4}\">{score}</text>\n"
       )
+    }
+
+    if expected is some(text) {
+      svg.add(expectation(right, layout.heights.total, text, player))
     }
 
     svg.add("</g>\n")
@@ -77,8 +89,16 @@ fn score_table(analysis: Analysis, layout: Layout) -> Part {
   Part {
     svg: "<g fill=\"{palette.stripe}\">\n{stripes}</g>\n{svg}",
     right,
-    bottom: layout.heights.total,
+    bottom: layout.heights.total + if solution is none { 0 } else { expectation_height },
   }
+}
+
+fn expectation(x: Int, top: Int, score: Str, player: Size) -> Html {
+  """
+    <text class="expected" x="{x}" y="{top + 20}" fill="{palette.color(:player(player))}">{score}</text>
+    <text x="{x}" y="{top + 35}" font-size="{Font.note.size}" fill="{palette.muted}">{expectation_caption}</text>
+
+    """
 }
 
 fn headings(analysis: Analysis, layout: Layout) -> Html {
@@ -118,12 +138,17 @@ fn outlines(analysis: Analysis, layout: Layout) -> Html {
   svg
 }
 
-fn branches(analysis: Analysis, layout: Layout) -> Html {
+fn branches(analysis: Analysis, layout: Layout, solution: Solution?) -> Html {
   // Dimmed branches go underneath, since the branches of a position start along the same line.
   var dimmed: Html = "", others: Html = ""
   for index, position in analysis.tree.positions {
     column = layout.columns[position.step]
-    shares: List<Ratio> = if column.percent_end is none { [] } else { position.probabilities() }
+    shares: List<Ratio> = if column.percent_end is none {
+      []
+    } else {
+      shares_at(analysis, solution, index)
+    }
+
     for at, branch in position.branches {
       x = column.fan_end
       y = layout.heights.of(branch.target)
@@ -147,6 +172,14 @@ fn branches(analysis: Analysis, layout: Layout) -> Html {
   }
 
   "{dimmed}{others}"
+}
+
+// How often each of the position's branches is taken. Where a player chooses, that takes a plan.
+fn shares_at(analysis: Analysis, solution: Solution?, index: Size) -> List<Ratio> {
+  position = analysis.tree.positions[index]
+  enclosure = analysis.enclosure_of.get(index) else return position.probabilities()
+  some(solved) = solution else panic("a player's turn has no odds")
+  position.branches.map(branch => solved.plan[enclosure].share(branch.action))
 }
 
 fn percentage(end: Int, y: Int, share: Ratio) -> Html {

@@ -3,6 +3,11 @@ import ./drawing {
 }
 import ./model
 
+fn solved(source: Str) -> Drawing {
+  analysis = Analysis.new(source, effort: 30_000)
+  read_svg(draw(analysis, Solution.new(analysis)))
+}
+
 // A short search is enough to shuffle the branches.
 fn drawn(source: Str) -> Drawing { read_svg(draw(Analysis.new(source, effort: 30_000))) }
 
@@ -55,6 +60,49 @@ test "a percentage is out of what's available, on lines with odds or without" {
   expect shown.sorted() == [
     "heads ace 6.3%", "heads joker 87.5%", "heads king 6.3%", "tails ace 50.0%", "tails king 50.0%",
   ]
+}
+
+test "a solved picture has the plan's share or chance's probability on every branch" (seed: Int) {
+  sample = model.duel(seed, max_turns: 5)
+  analysis = Analysis.new(sample.source(), effort: 30_000)
+  solution = Solution.new(analysis)
+  picture = read_svg(draw(analysis, solution))
+  for index, position in analysis.tree.positions {
+    for branch in position.branches {
+      path = position.past.map(move => move.action) + [branch.action]
+      (odds, total) = sample.odds_of(path)
+      share = match analysis.enclosure_of.get(index) {
+        some(enclosure) => solution.plan[enclosure].share(branch.action)
+        none => Ratio.of(odds, total)
+      }
+
+      expect picture.branches[path].percentage?.text == share.to_percent()
+    }
+  }
+
+  // All else is as it is without the plan.
+  plain = drawn(sample.source())
+  expect picture.plays == plain.plays and picture.dimmed == plain.dimmed
+  expect enclosed(picture) == enclosed(plain) and plain.with_class("expected").is_empty()
+}
+
+test "each expected score is under its player's scores" {
+  picture = solved("""
+    players Ann, Bob
+    turn coin: chance
+      heads, tails: seen by nobody: odds 2, 1
+    score 1, -20 if coin is heads
+    score 0, 0
+    """)
+  expected = picture.with_class("expected")
+  expect expected.map(tag => tag.text) == ["+0.667", "−13.333"]
+  for _, row in picture.scores {
+    for player, score in row {
+      expect expected[player].get("x") == score.get("x")
+      expect expected[player].style("text-anchor") == "end"
+      expect expected[player].number("y") > score.number("y")
+    }
+  }
 }
 
 test "odds change no enclosure, number, dimming or order" (seed: Int) {
@@ -331,6 +379,10 @@ test "nor do any with odds" (seed: Int) {
   expect_legible(drawn(model.drawable(seed).with_odds(seed).source()))
 }
 
+test "nor do any with a plan" (seed: Int) {
+  expect_legible(solved(model.duel(seed, max_turns: 5).source()))
+}
+
 test "there's room for any one name to be very long" {
   long = each("TITLE", "ANN", "TURN", "WORSE", "BETTER", "DISGUISE", "1000")
   source = """
@@ -345,4 +397,5 @@ test "there's room for any one name to be very long" {
     """
   longer = if long == "1000" { "8000000000000.000001" } else { long.repeat(30) }
   expect_legible(drawn(source.replace(long, longer)))
+  expect_legible(solved(source.replace(long, longer)))
 }

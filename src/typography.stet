@@ -1,6 +1,7 @@
 // Sizes of text. An SVG can't measure its own text, so widths are generous estimates for Helvetica.
 import unicode
 import ./game { Score }
+import ./ratio { Ratio }
 
 pub table Font | size: Int {
   title        | 22
@@ -44,6 +45,13 @@ pub fn aligned_scores(scores: [Score]) -> List<Text> {
   })
 }
 
+// Writes an expected score with three decimals, and a sign like those of the scores.
+pub fn expected_score(score: Ratio) -> Text {
+  text = score.to_fixed(3)
+  if text.strip_prefix("-") is some(digits) { return "−{digits}" }
+  if text == "0.000" { text } else { "+{text}" }
+}
+
 // The digits before the point, and those after it without their trailing zeros.
 fn digits_of(score: Score) -> (Text, Text) {
   text = score.text().without_trailing_zeros()
@@ -53,6 +61,8 @@ fn digits_of(score: Score) -> (Text, Text) {
 
 expect aligned_scores([10, -2, 0]) == ["+10", "−2", "0"]
 expect aligned_scores([10, -0.25, 0, 1.5]) == ["+10.00", "−0.25", "0.00", "+1.50"]
+expect [1, -1, 0].map(top => expected_score(Ratio.of(top, 3))) == ["+0.333", "−0.333", "0.000"]
+expect [1, -1].map(top => expected_score(Ratio.of(top, 2001))) == ["0.000", "0.000"]
 expect Font.body.width("ill") < Font.body.width("bet") < Font.body.width("賭ける")
 
 // Chromium draws these five spades, which are emoji, 81 pixels wide.

@@ -31,7 +31,7 @@ pub fn Choices.new(analysis: Analysis) -> Choices {
   for index, position in analysis.tree.positions {
     probabilities = position.probabilities()
     for at, branch in position.branches {
-      var trail = positions[index]
+      var trail = copy positions[index]
       match position.mover {
         :chance => trail.chance = trail.chance.mul(probabilities[at])
         :player(player) => {

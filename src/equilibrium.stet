@@ -62,7 +62,7 @@ fn weights_of(choices: Choices) -> List<Sum> {
   weights.grow_to(choices.count, Sum.zero())
   for decision in choices.decisions {
     open = decision.undimmed()
-    var rest = weights[decision.after]
+    var rest = copy weights[decision.after]
     for other in open[1..] {
       weights[other.number] = Sum.of_variable(other.number)
       rest.subtract(weights[other.number])

@@ -2,14 +2,14 @@
 import ./analysis { Analysis }
 import ./enclosures { Sighting }
 import ./game { Game, Mover }
-import ./layout { Layout }
+import ./grid { Grid }
 
 pub data Entry { enclosure: Size, mover: Mover, text: Text }
 
 // An entry's number is its place in the list, from 1. They go down each column in turn.
-pub fn entries(analysis: Analysis, layout: Layout) -> List<Entry> {
+pub fn entries(analysis: Analysis, grid: Grid) -> List<Entry> {
   var in_order = Set<Size>()
-  for positions in layout.grid.columns {
+  for positions in grid.columns {
     in_order.extend(positions.filter_map(position => analysis.enclosure_of.get(position)))
   }
 

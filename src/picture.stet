@@ -31,7 +31,7 @@ pub fn draw(analysis: Analysis, solution: Solution? = none) -> Text {
   layout = Layout.new(analysis, is_solved: solution is not none)
   title = analysis.game.title else ""
   scores = score_table(analysis, layout, solution)
-  entries = key.entries(analysis, layout)
+  entries = key.entries(analysis, layout.grid)
   key_part = key_table(entries, scores.right, scores.bottom + key_gap)
   top = margin + heading_height + if title.is_empty() { 0 } else { title_height }
   width = 2 * margin + max(max(scores.right, key_part.right), Font.title.width(title))

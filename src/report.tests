@@ -1,0 +1,242 @@
+import ./drawing { read_svg }
+import ./model
+import ./picture
+
+fn report_on(source: Str) -> Text {
+  analysis = Analysis.new(source, effort: 30_000)
+  write(analysis, Solution.new(analysis))
+}
+
+test "with a rare high card, Ann bluffs one time in nine" {
+  source = """
+    players Ann, Bob
+    turn card: chance
+      high, low: seen by Ann: odds 1, 3
+    turn opening: Ann
+      bet, fold: seen by Bob
+    score -1, 1 if opening is fold
+    turn reply: Bob
+      call, fold: seen by Ann
+    score 1, -1 if reply is fold
+    score 2, -2 if card is high
+    score -2, 2
+
+    """
+  expect report_on(source) == """
+    Ann expects -0.333
+    Bob expects 0.333
+    1. Ann has seen high (chance)
+      bet: 100.0%, worth 1.667
+      fold: 0.0%, worth -1.000
+    2. Ann has seen low (chance)
+      bet: 11.1%, worth -1.000
+      fold: 88.9%, worth -1.000
+    3. Bob has seen bet (Ann)
+      call: 66.7%, worth -1.000
+      fold: 33.3%, worth -1.000
+
+    """
+}
+
+test "odds are out of what's left in the deck, and enclosures are numbered as in the key" {
+  source = """
+    players Ann, Bob
+    turn hers: chance
+      K: seen by Ann
+      Q, J: seen by Ann: odds 2, 3
+    turn his: chance
+      K if hers is not K: seen by Bob
+      Q, J if hers is K: seen by Bob: odds 2, 3
+      Q, J if hers is Q: seen by Bob: odds 1, 3
+      Q, J if hers is J: seen by Bob: odds 2, 2
+    turn opening: Ann
+      bet, check: seen by Bob
+    turn reply: Bob if opening is bet
+      call, fold: seen by Ann
+    score 1, -1 if reply is fold
+    score 0, 0 if hers is Q and his is Q or hers is J and his is J
+    score 4, -4 if reply is call and hers is K or reply is call and his is J
+    score -4, 4 if reply is call
+    score 1, -1 if hers is K or his is J
+    score -1, 1
+
+    """
+  expect report_on(source) == """
+    Ann expects 0.060
+    Bob expects -0.060
+    1. Ann has seen K (chance)
+      bet: 100.0%, worth 1.360
+      check: 0.0%, worth 1.000
+    2. Ann has seen Q (chance)
+      bet: 0.0%, worth -0.060
+      check: 100.0%, worth 0.400
+    3. Ann has seen J (chance)
+      bet: 20.0%, worth -0.600
+      check: 80.0%, worth -0.600
+    4. Bob has seen Q (chance), then bet (Ann)
+      call: 30.0%, worth -1.000
+      fold: 70.0%, worth -1.000
+    5. Bob has seen J (chance), then bet (Ann)
+      call: 0.0%, worth -2.857
+      fold: 100.0%, worth -1.000
+    6. Bob has seen K (chance), then bet (Ann)
+      call: 100.0%, worth 4.000
+      fold: 0.0%, worth -1.000
+
+    """
+}
+
+test "a worth counts on the chooser's best play later" {
+  source = """
+    players Ann, Bob
+    turn coin: chance
+      heads, tails: seen by nobody
+    turn offer: Ann
+      settle, peek: seen by Bob
+    score 5, 5 if offer is settle
+    turn glimpse: chance
+      shiny, dull if coin is heads: seen by Ann: odds 3, 1
+      shiny, dull if coin is tails: seen by Ann
+    turn guess: Ann
+      heads, tails: seen by Bob
+    score 9, 1 if coin is heads and guess is heads or coin is tails and guess is tails
+    score 0, 10
+
+    """
+  expect report_on(source) == """
+    Ann expects 5.625
+    Bob expects 4.375
+    1. Ann has seen nothing
+      settle: 0.0%, worth 5.000
+      peek: 100.0%, worth 5.625
+    2. Ann has seen peek (Ann), then dull (chance)
+      heads: 0.0%, worth 3.000
+      tails: 100.0%, worth 6.000
+    3. Ann has seen peek (Ann), then shiny (chance)
+      heads: 100.0%, worth 5.400
+      tails: 0.0%, worth 3.600
+
+    """
+}
+
+test "scores that don't cancel out get a caution, and halves are rounded up" {
+  source = """
+    players Smuggler, Sheriff
+    turn cargo: Smuggler
+      apples, silk: seen by nobody
+    turn gate: Sheriff
+      wave through, inspect: seen by everyone
+    score 4, -1 if gate is inspect and cargo is apples
+    score -3, 15 if gate is inspect
+    score 2, 0 if cargo is apples
+    score 6, 0
+
+    """
+  expect report_on(source) == """
+    Smuggler expects 2.727
+    Sheriff expects 0.000
+    Other plans may be stable too
+    1. Smuggler has seen nothing
+      apples: 93.8%, worth 2.727
+      silk: 6.3%, worth 2.727
+    2. Sheriff has seen nothing
+      wave through: 63.6%, worth 0.000
+      inspect: 36.4%, worth 0.000
+
+    """
+}
+
+test "an enclosure that isn't reached has shares, but no worths" {
+  source = """
+    players Ann, Bob
+    turn move: Ann
+      stay home, raid, invade: seen by Bob
+    score 0, 4 if move is stay home
+    turn answer: Bob
+      burn it all, pay: seen by Ann
+    score -3, -3 if answer is burn it all
+    score 2, 1.0005 if move is raid
+    score -0.0004, 0
+
+    """
+  expect report_on(source) == """
+    Ann expects 2.000
+    Bob expects 1.001
+    Other plans may be stable too
+    1. Ann has seen nothing
+      stay home: 0.0%, worth 0.000
+      raid: 100.0%, worth 2.000
+      invade: 0.0%, worth 0.000
+    2. Bob has seen raid (Ann)
+      burn it all: 0.0%, worth -3.000
+      pay: 100.0%, worth 1.001
+    3. Bob has seen invade (Ann) (not reached)
+      burn it all: 0.0%
+      pay: 100.0%
+
+    """
+}
+
+test "the headings are the picture's key, and the actions are in written order" (seed: Int) {
+  sample = model.duel(seed, max_turns: 5)
+  analysis = Analysis.new(sample.source(), effort: 30_000)
+  drawing = read_svg(picture.draw(analysis))
+  var entries = List<(Int, List<Text>)>()
+  for _, group in sample.look_alikes {
+    (number, text) = drawing.key_at(drawing.positions[group[0]]) else panic("it's in the key")
+    actions = sample.actions_at(group[0]).map(action => "  {action}")
+    entries.push((number.to_int() else panic("it's a number"), ["{number}. {text}"] + actions))
+  }
+
+  totals = Set.of(sample.plays.map(play => play.scores.sum()))
+  caution: List<Text> = if totals.size > 1 { ["Other plans may be stable too"] } else { [] }
+  report = write(analysis, Solution.new(analysis))
+  expect report.lines()[2..].map(line => copy line.trim_suffix(" (not reached)").cut(':').0)
+    == caution + entries.sorted().flat_map(entry => entry.1)
+}
+
+test "a worth counts on what would follow an action that's dimmed" {
+  source = """
+    players Ann, Bob
+    turn opening: Ann
+      enter, leave: seen by Bob
+    score 5, 0 if opening is leave
+    turn last: Ann
+      fall, stand, duck: seen by Bob
+    score 1, 4 if last is fall
+    score 2, 3
+    """
+  expect report_on(source) == """
+    Ann expects 5.000
+    Bob expects 0.000
+    1. Ann has seen nothing
+      enter: 0.0%, worth 2.000
+      leave: 100.0%, worth 5.000
+    2. Ann has seen enter (Ann) (not reached)
+      fall: 0.0%
+      stand: 100.0%
+      duck: 0.0%
+
+    """
+}
+
+test "the largest scores are exact" {
+  source = """
+    players Ann, Bob
+    turn coin: chance
+      heads, tails: seen by nobody: odds 1000000, 1
+    score 9e12, 9e12 if coin is heads
+    score -9e12, -9e12
+    """
+  expect report_on(source) == """
+    Ann expects 8999982000018.000
+    Bob expects 8999982000018.000
+    Other plans may be stable too
+
+    """
+}
+
+test "a name can't send codes to the terminal" {
+  expect report_on("players A\u{1b}c, B\nturn t: chance\n  x: seen by B\nscore 0, 0")
+    == "A\u{fffd}c expects 0.000\nB expects 0.000\n"
+}

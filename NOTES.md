@@ -49,4 +49,5 @@ None.
   redirected. If either would, or a disk error makes that impossible to check, nothing is written.
   The command can't protect a game that comes through a pipe, or one that the shell has already
   emptied, as `> GAME` does.
-- The picture is saved before the report is printed, and stays if the report is then lost.
+- The picture is saved before the report is printed, and stays if the report is then lost. So
+  `--solve -o FILE > FILE` leaves just the picture, and `--solve -o /dev/stdout` prints both.

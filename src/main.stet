@@ -1,16 +1,22 @@
-// game-tree [GAME] [-o SVG]
+// game-tree [GAME] [--solve] [-o SVG]
 import cli
 import io
 import system
 import ./analysis { Analysis }
+import ./game { Mistake }
 import ./picture
+import ./report
+import ./solution { Solution }
 
 // Draws a bluffing game as a tree, in SVG. It encloses the positions that a player can't tell
 // apart, and dims the actions that are always worse than another.
 data Options {
   game: cli.FileOrDash?,  // the game's description, or else standard input
   out: cli.FileOrDash?,   // save the picture here, and don't print it
+  solve: Bool,            // print a stable plan for two players in place of the picture
 }
+  where not solve or out is none or out?.path() is not none,
+    "--solve prints a report, so -o has to name a file"
 
 Options is cli.Cli { game as "GAME", out as "-o --out SVG" }
 
@@ -25,7 +31,12 @@ data Failure { problem: Problem, message: Text }
 // Nothing is saved or printed for a game that's refused, or once a check finds that it would be
 // lost.
 claim before io.save_or_print(_, _) { Analysis.new returned _ }
-claim before io.save_or_print(_, _) { last would_overwrite_game returned false }
+claim before io.save_or_print(out, _) { would_overwrite_game(out, _, _) returned false }
+
+claim before io.save_or_print(_, _) {
+  every would_overwrite_game(_, _, _) returned would { not would }
+}
+
 claim never uses files except [files.read, io.save_or_print]
 
 fn run(options: Options) {
@@ -34,28 +45,40 @@ fn run(options: Options) {
     fail Failure { problem: :bad_input, message: "{e}" }
   }
 
-  would_overwrite = would_overwrite_game(options, redirected) catch e { fail cant_write(e) }
-  if would_overwrite {
-    fail Failure { problem: :bad_input, message: "the picture would overwrite the game" }
-  }
+  out = options.out?.path()
+  wants_picture = not options.solve or out is not none
+  if wants_picture { protect_game("picture", out, options, redirected) }
+  if options.solve { protect_game("report", none, options, redirected) }
 
   text = source.utf8()
     else fail Failure { problem: :bad_input, message: "the game isn't UTF-8 text" }
-  analysis = Analysis.new(text) catch mistake {
-    place = if mistake.line is some(line) { "line {line}: " } else { "" }
-    fail Failure { problem: :mistake_in_game, message: place + mistake.message }
+  analysis = Analysis.new(text) catch mistake { fail refused(mistake) }
+  solution: Solution? = if options.solve {
+    Solution.new(analysis) catch mistake { fail refused(mistake) }
+  } else {
+    none
   }
 
   for line in analysis.unreached_lines() {
     Log.line("game-tree: warning: no play reaches line {line}")
   }
 
-  svg = picture.draw(analysis)
-  io.save_or_print(options.out?.path(), add => add(svg)) catch e { fail cant_write(e) }
+  if wants_picture { write("picture", out, picture.draw(analysis, solution)) }
+  if solution is some(solved) { write("report", none, report.write(analysis, solved)) }
 }
 
-fn cant_write(reason: io.Error) -> Failure {
-  Failure { problem: :output_lost, message: "couldn't write the picture: {reason}" }
+fn refused(mistake: Mistake) -> Failure {
+  place = if mistake.line is some(line) { "line {line}: " } else { "" }
+  Failure { problem: :mistake_in_game, message: place + mistake.message }
+}
+
+// Prints the text if `out` is none.
+fn write(what: Str, out: Path?, text: Str) {
+  io.save_or_print(out, add => add(text)) catch e { fail cant_write(what, e) }
+}
+
+fn cant_write(what: Str, reason: io.Error) -> Failure {
+  Failure { problem: :output_lost, message: "couldn't write the {what}: {reason}" }
 }
 
 // The game's file, if it comes by `< GAME`. Opening it uses up standard input.
@@ -70,9 +93,19 @@ fn read_game(options: Options, redirected: io.File?) -> List<u8> {
   reader.read_all()
 }
 
+fn protect_game(what: Str, out: Path?, options: Options, redirected: io.File?) {
+  would_overwrite = would_overwrite_game(out, options, redirected) catch e {
+    fail cant_write(what, e)
+  }
+
+  if would_overwrite {
+    fail Failure { problem: :bad_input, message: "the {what} would overwrite the game" }
+  }
+}
+
 // Fails if either file can't be examined, since they might be the same.
-fn would_overwrite_game(options: Options, redirected: io.File?) -> Bool {
-  out = io.stat(options.out?.path() else "/dev/stdout") else return false
+fn would_overwrite_game(destination: Path?, options: Options, redirected: io.File?) -> Bool {
+  out = io.stat(destination else "/dev/stdout") else return false
   if out.kind is not :file { return false }  // A terminal can be both the input and the output.
   if redirected is some(file) { return out.is_same_file(file.stat()) }
 

@@ -133,6 +133,90 @@ test "whatever fails, the picture is the old one or the whole new one" with scen
   })
 }
 
+const rare_bluff = """
+  players Ann, Bob
+  turn card: chance
+    high, low: seen by Ann: odds 1, 3
+  turn opening: Ann
+    bet, fold: seen by Bob
+  score -1, 1 if opening is fold
+  turn reply: Bob
+    call, fold: seen by Ann
+  score 1, -1 if reply is fold
+  score 2, -2 if card is high
+  score -2, 2
+  """
+
+test "--solve prints the same report whether or not it saves a picture" with scenarios {
+  with_tool(() => {
+    write_file("rare.game", rare_bluff)
+    printed = run_command("--solve", input: rare_bluff)
+    expect printed.exit_code == 0 and printed.stderr == ""
+    expect printed.stdout.starts_with("Ann expects -0.333\nBob expects 0.333\n1. Ann has seen high")
+    expect printed.stdout.ends_with("  fold: 33.3%, worth -1.000\n")
+    expect run_command("rare.game --solve -o rare.svg") == printed
+
+    saved = read_svg(read_file("rare.svg") else panic("the picture wasn't saved"))
+    expect saved.branches[["low"]].percentage?.text == "75.0%"
+    expect saved.branches[["low", "bet"]].percentage?.text == "11.1%"
+    expect saved.with_class("expected").map(tag => tag.text) == ["−0.333", "+0.333"]
+  })
+}
+
+test "wrong odds are a mistake at their line" with scenarios {
+  with_tool(() => {
+    expect run_command("", input: rare_bluff.replace("odds 1, 3", "odds 1, 3, 2"))
+      == refusal(1, "line 3: expected odds for 2 actions, but found 3")
+    expect run_command("--solve", input: rare_bluff.replace("odds 1, 3", "odds 0, 3"))
+      == refusal(1, `line 3: odds are whole numbers from 1 to 1,000,000, and "0" isn't one`)
+  })
+}
+
+test "--solve refuses three players, and leaves the last picture alone" with scenarios {
+  with_tool(() => {
+    write_file("out.svg", "old")
+    three = """
+      players Ann, Bob, Cy
+      turn move: Ann
+        left, right: seen by nobody
+      score 1, 0, -1 if move is left
+      score 0, 1, -1
+      """
+    expect run_command(each("--solve", "--solve -o out.svg"), input: three)
+      == refusal(1, "only a game of two players can be solved, and this one has 3")
+    expect read_file("out.svg") == "old"
+  })
+}
+
+test "--solve still warns of a line that no play reaches" with scenarios {
+  with_tool(() => {
+    expect run_command("--solve", input: rare_bluff + "\nscore 9, 9") == CommandResult {
+      stdout: run_command("--solve", input: rare_bluff).stdout,
+      stderr: "game-tree: warning: no play reaches line 12\n",
+    }
+  })
+}
+
+test "there's no report if the picture has nowhere to go" with scenarios {
+  (out, exit_code) = each(("-", 2), ("./bluff.game", 2), ("missing/out.svg", 3))
+  with_tool(() => {
+    result = run_command("bluff.game --solve -o {out}")
+    expect result.exit_code == exit_code and result.stdout == "" and result.stderr != ""
+    expect read_file("bluff.game") == bluff.utf8_lossy()
+  })
+}
+
+test "whatever fails, a report is only printed once its picture is saved" with scenarios {
+  with_tool(() => {
+    simulate(() => {
+      result = run_command("bluff.game --solve -o out.svg")
+      if result.stdout != "" { expect read_file("out.svg")?.ends_with("</svg>\n") == true }
+    })
+
+    expect read_file("bluff.game") == bluff.utf8_lossy()
+  })
+}
+
 test "a damaged game is drawn or refused, and never panics" (position: u16, new_byte: u8?) {
   var source = copy kuhn
   index = Int(position) % source.size

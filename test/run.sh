@@ -49,6 +49,27 @@ for way_in in named redirected by_dash by_device writable partly_read; do
   done
 done
 
+# Nor does the report go into the game, and then the picture isn't saved either.
+"$PROGRAM" mine.game --solve -o solved.svg > report.txt
+for way_in in named redirected by_dash by_device writable partly_read; do
+  for way_out in '>>' '1<>' '-o new.svg >>' '-o new.svg 1<>' '> other.txt -o'; do
+    for out in mine.game link.svg hard.svg; do
+      command="$way_in --solve $way_out $out" code=0
+      eval "$command" 2> message || code=$?
+      [ "$code" = 2 ] && grep -q 'would overwrite' message || { echo "allowed: $command"; exit 1; }
+      cmp mine.game original.game
+      [ ! -e new.svg ] && [ ! -s other.txt ] || { echo "wrote something: $command"; exit 1; }
+    done
+  done
+
+  "$way_in" --solve -o other.svg | cmp - report.txt
+  cmp other.svg solved.svg
+done
+
+# With no report, nothing is printed beside -o, so it doesn't matter where that would go.
+"$PROGRAM" mine.game -o other.svg >> mine.game
+cmp mine.game original.game
+
 # It does replace an old picture, from a redirect or a pipe.
 echo old | tee redirected.svg > piped.svg
 "$PROGRAM" -o redirected.svg < mine.game

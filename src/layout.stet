@@ -140,7 +140,10 @@ fn width_with_percentages(tree: Tree, positions: [Size]) -> Int {
   var width = 0
   for position in positions {
     for branch in tree.positions[position].branches {
-      width = max(width, Font.body.width(branch.action))
+      // Some letters, such as œ, are wider than their estimates, and a percentage comes close
+      // behind.
+      estimate = Font.body.width(branch.action)
+      width = max(width, if branch.action.is_ascii() { estimate } else { estimate + estimate / 4 })
     }
   }
 

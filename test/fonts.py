@@ -55,7 +55,7 @@ def symbols():
 
 
 # The symbol is in every kind of text: the title, headings, labels, a note and the key.
-def picture(symbol):
+def picture(symbol, is_solved):
     name = symbol * 24
     game = f"""\
 title {name}
@@ -67,7 +67,13 @@ turn reply: Bob
 score 0, 0 if "{name}" is pass
 score 1, 1
 """
-    svg = subprocess.check_output([os.environ["PROGRAM"]], input=game.encode()).decode()
+    if is_solved:
+        command = [os.environ["PROGRAM"], "--solve", "-o", "solved.svg"]
+        subprocess.check_output(command, input=game.encode())
+        with open("solved.svg", encoding="utf-8") as file:
+            svg = file.read()
+    else:
+        svg = subprocess.check_output([os.environ["PROGRAM"]], input=game.encode()).decode()
     return f'<div title="{html.escape(symbol)}">{svg}</div>'
 
 
@@ -76,7 +82,7 @@ if not shutil.which("chromium"):
         file.write("Chromium isn't installed")
     sys.exit(0)
 
-pictures = [picture(symbol) for symbol in symbols()]
+pictures = [picture(symbol, is_solved) for symbol in symbols() for is_solved in (False, True)]
 with open("pictures.html", "w", encoding="utf-8") as file:
     file.write(f'<meta charset="utf-8"><body>{"".join(pictures)}<script>{CHECK}</script>')
 

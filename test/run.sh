@@ -18,6 +18,16 @@ for game in "$examples"/*.game; do
   "$PROGRAM" < "$game" | cmp - "$name.svg"
 done
 
+# They have no odds, so they come out just as they did before there were odds and plans.
+cksum ambush.svg bluff.svg kuhn.svg smuggler.svg tipoff.svg > sums
+diff - sums <<END
+718460104 7606 ambush.svg
+2827810310 5463 bluff.svg
+2757045419 27134 kuhn.svg
+1025656563 14961 smuggler.svg
+4030317013 13776 tipoff.svg
+END
+
 expect_count kuhn.svg enclosure 12
 expect_count kuhn.svg 'dimmed branch' 8
 

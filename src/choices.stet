@@ -23,6 +23,14 @@ pub data Choices {
 
 pub fn Choices.new(analysis: Analysis) -> Choices {
   require analysis.game.players.size == 2
+  claim result.decisions.size == analysis.enclosures.size
+    and every index, decision in result.decisions {
+      every choice in decision.choices {
+        choice.is_dimmed
+          == (analysis.better_than(analysis.enclosures[index].members[0], choice.action)
+            is not none)
+      }
+    }
 
   start = Trail { chance: Ratio.of(1), latest: [0, 1] }
   var positions = List.filled(analysis.tree.positions.size, start)

@@ -19,6 +19,14 @@ import ./ratio { Ratio, to_whole_numbers }
 import ./split { Split }
 
 pub fn find(analysis: Analysis, choices: Choices) -> List<Split> {
+  claim result.size == choices.decisions.size and every index, split in result {
+    every action, _ in split.parts {
+      any choice in choices.decisions[index].choices {
+        choice.action == action and not choice.is_dimmed
+      }
+    }
+  }
+
   pairs = lemke.solve(rows_of(analysis, choices)) else panic("every game has a stable plan")
   choices.decisions.map(decision => split_of(decision.undimmed(), pairs))
 }
@@ -75,6 +83,10 @@ fn weights_of(choices: Choices) -> List<Sum> {
 }
 
 fn split_of(open: [Choice], pairs: [Pair]) -> Split {
+  claim every action, _ in result.parts {
+    any choice in open { choice.action == action }
+  }
+
   var weights = open.map(choice => pairs[choice.number].unknown)
   weights[0] = pairs[open[0].number].sum
 

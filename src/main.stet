@@ -40,6 +40,16 @@ claim before io.save_or_print(_, _) {
 claim never uses files except [files.read, io.save_or_print]
 
 fn run(options: Options) {
+  // Nothing is saved or printed for a game that --solve refuses.
+  claim before io.save_or_print(_, _) {
+    if options.solve { Solution.new returned _ }
+  }
+
+  // There's no report until any picture has been saved.
+  claim before report.write(_, _) {
+    if options.out is not none { io.save_or_print returned _ }
+  }
+
   redirected = redirected_game(options)
   source = read_game(options, redirected) catch e {
     fail Failure { problem: :bad_input, message: "{e}" }

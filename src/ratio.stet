@@ -27,15 +27,33 @@ pub fn Ratio.of(top: Int, bottom: Int = 1) -> Ratio {
 pub fn Ratio.is_zero(self) -> Bool { @numerator.is_zero() }
 
 pub fn Ratio.add(self, other: Ratio) -> Ratio {
+  claim is_quotient(
+    result,
+    @numerator.value() * other.denominator.value() + other.numerator.value() * @denominator.value(),
+    @denominator.value() * other.denominator.value(),
+  )
+
   top = @numerator.mul(other.denominator).add(other.numerator.mul(@denominator))
   Ratio.new(top, @denominator.mul(other.denominator))
 }
 
 pub fn Ratio.mul(self, other: Ratio) -> Ratio {
+  claim is_quotient(
+    result,
+    @numerator.value() * other.numerator.value(),
+    @denominator.value() * other.denominator.value(),
+  )
+
   Ratio.new(@numerator.mul(other.numerator), @denominator.mul(other.denominator))
 }
 
 pub fn Ratio.div(self, positive: Ratio) -> Ratio {
+  claim is_quotient(
+    result,
+    @numerator.value() * positive.denominator.value(),
+    @denominator.value() * positive.numerator.value(),
+  )
+
   Ratio.new(@numerator.mul(positive.denominator), @denominator.mul(positive.numerator))
 }
 
@@ -57,6 +75,13 @@ pub fn Ratio.to_percent(self) -> Text {
 }
 
 fn Ratio.times_rounded(self, scale: Int) -> Integer {
+  // It's off by at most a half, and by just a half only if that's away from zero.
+  spec exact = @numerator.value() * scale
+  spec error = 2 * (result.value() * @denominator.value() - exact)
+  claim -@denominator.value() <= error <= @denominator.value()
+  claim (if error == @denominator.value() { exact > 0 })
+    and if error == -@denominator.value() { exact < 0 }
+
   @numerator.mul_int(scale).div_rounded(@denominator, :half_up) else panic("no denominator is 0")
 }
 

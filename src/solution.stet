@@ -11,8 +11,25 @@ pub type Solution {
   pub readonly plan: List<Split>,  // for each enclosure
   pub readonly appraisal: Appraisal,
 }
+  claim @appraisal.expected == @appraisal.best
 
 pub fn Solution.new(analysis: Analysis) -> Solution {
+  claim succeeds == (analysis.game.players.size == 2)
+
+  // The plan that's given is the one that was appraised.
+  claim if succeeds and Appraisal.new(analysis, result.choices, result.plan) returns appraisal {
+    identical(result.appraisal, appraisal)
+  }
+
+  // An action that has any part of an enclosure isn't dimmed there.
+  claim if succeeds {
+    result.plan.size == analysis.enclosures.size and every index, enclosure in analysis.enclosures {
+      every action, _ in result.plan[index].parts {
+        analysis.better_than(enclosure.members[0], action) is none
+      }
+    }
+  }
+
   count = analysis.game.players.size
   if count != 2 {
     fail Mistake {

@@ -2,7 +2,7 @@
 part proofs/tree
 
 import ./game { Game, Mistake, Move, Mover, Odds, Score, Step, Turn, is_met }
-import ./ratio { Ratio }
+import ./ratio { Ratio, is_quotient }
 import ./words { as_written }
 
 // The first position is the root, and each position comes before those that it leads to.
@@ -28,6 +28,10 @@ pub fn Position.offers(self, action: Str) -> Bool {
 
 // How likely chance is to take each branch.
 pub fn Position.probabilities(self) -> List<Ratio> {
+  claim result.size == @branches.size and every at, branch in @branches {
+    is_quotient(result[at], branch.odds, @branches.sum(other => Int(other.odds)))
+  }
+
   total = @branches.sum(branch => Int(branch.odds))
   @branches.map(branch => Ratio.of(branch.odds, total))
 }

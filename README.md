@@ -8,15 +8,19 @@ each ending.
   A numbered key says what the player has seen in each.
 - **Dimmed actions** are always worse: at every position of the enclosure, their best outcome is
   below the worst outcome of one alternative, which is named under the branch.
+- **`--solve`** finds a stable plan for two players, and says whom the game favors, how often to
+  take each action, and what a mistake costs.
 
 ## Running it
 
     stet build
     tmp/main examples/kuhn.game -o kuhn.svg
     tmp/main < examples/tipoff.game > tipoff.svg
+    tmp/main examples/bluff.game --solve -o bluff.svg
 
 It exits with 1 for a mistake in the game, 2 for a wrong option or a file that can't be read, and 3
-if the picture can't be saved. A closed pipe, as after `| head`, ends it quietly with 141.
+if the picture or the report can't be written. A closed pipe, as after `| head`, ends it quietly
+with 141.
 
 It sets no limit on size, but each turn multiplies the tree: 65,536 endings take about 3 seconds and
 200 MB, and each doubling takes about twice that. The cost grows with the square of a turn's actions
@@ -71,16 +75,51 @@ that applies. There are more games in examples/.
 - **Names** can have several words. Put one in double quotes if it has `,`, `:` or `#` in it, or one
   of the words `if`, `is`, `not`, `and`, `or` and `as`. Outside a title, `#` starts a comment.
 
+## Solving a game
+
+`--solve` finds a plan for a game of two players, which gives each action's share of each enclosure.
+It's stable: neither player can expect more by playing differently while the other keeps to it. If
+several plans are stable it picks one, and always the same one. It prints a report in place of the
+picture. This is for the game above, with `odds 1, 3` on the card:
+
+    Ann expects -0.333
+    Bob expects 0.333
+    1. Ann has seen high (chance)
+      bet: 100.0%, worth 1.667
+      fold: 0.0%, worth -1.000
+    2. Ann has seen low (chance)
+      bet: 11.1%, worth -1.000
+      fold: 88.9%, worth -1.000
+    3. Bob has seen bet (Ann)
+      call: 66.7%, worth -1.000
+      fold: 33.3%, worth -1.000
+
+- Enclosures are numbered as in the picture's key, and their actions are in written order.
+- An action's **worth** is what the chooser can expect, once the plan has led to this enclosure, if
+  she takes it and then plays her best against the other's plan. An enclosure that the plan never
+  leads to is marked `(not reached)`, and has no worths.
+- `Other plans may be stable too` follows the expected scores if the two scores don't add up to the
+  same total in every ending. Another stable plan might then give different scores.
+- Each number is the exact value rounded by itself, with halves going away from zero. So the printed
+  shares may not add up to 100.0%, and a very rare action can show as 0.0%.
+- With `-o FILE`, it first saves the picture, with every branch's percentage and each player's
+  expected score. If that fails, there's no report. `--solve -o -` is a wrong option.
+
+Kuhn poker with 13 cards (780 endings) takes one or two seconds, and with 52 cards (13,260 endings)
+about five. But the time depends on the scores too, and has no limit. With random scores, one game of
+26 cards took 44 seconds, and one with 65,536 endings had used 3 GB when it was stopped at 100.
+
 ## What's proved, and what's tested
 
-The proofs start from the game as it has been read, and end at the reordered tree and the verdicts
-that are handed to the drawing code. They cover the runs that finish, without a panic or running out
-of memory.
+The proofs start from the game as it has been read, and end at the reordered tree, the verdicts
+and the plan that are handed to the code that draws and reports. They cover the runs that finish,
+without a panic or running out of memory.
 
 Proved, for any game:
 - **The tree is the game.** Each position has one branch for each available action, which leads to
   the next turn or score whose condition holds. Each ending has that line's scores, and all that's
-  in the tree can be reached from its root.
+  in the tree can be reached from its root. A branch has its action's odds, or 1, and its
+  probability is that over its position's total.
 - **Reordering changes only the order** of each position's branches, and not their actions or where
   they lead.
 - **Two positions are grouped together exactly when** the same player chooses at both, with the same
@@ -90,12 +129,23 @@ Proved, for any game:
 - **An action is judged always worse exactly when** one alternative scores more at that position and
   at all that look the same, in every ending that their branches lead to. The alternative that's
   given is such a one, and every position keeps at least one action that isn't judged worse.
-- **No file is changed unless the game was accepted,** and the check that the picture isn't going
-  into the game's own file has passed. That check itself is only tested.
+- **A plan has one set of shares for each enclosure.** None is negative, they add up to exactly
+  100%, and a dimmed action gets none. Solving refuses a game exactly when it doesn't have two
+  players.
+- **No file is changed unless the game was accepted,** and the check that the picture or the report
+  isn't going into the game's own file has passed. That check itself is only tested. With `-o`,
+  there's no report until the picture has been saved.
+
+Checked on every call:
+- **The plan is stable.** Each player's best reply is worked out in exact fractions, and the command
+  panics if it scores more than the plan. Working that out is only tested, as below.
 
 Only tested, mostly by comparing with a separate model on random games that use every kind of line,
 condition and witness:
-- **Reading the file,** including who sees each action, and in what disguise.
+- **Reading the file,** including who sees each action, in what disguise, and with what odds.
+- **Solving.** A stable plan is found. On small games, the expected scores, best replies and worths
+  match those found by trying every way to play. The report has the right numbering, order and
+  digits.
 - **The other refusals, and the warnings.** A game that can be played through is unfolded, and one
   with a missing score, or a missing or repeated action, is refused.
 - **Saving.** The game's file is left alone, whether the input and output are named or redirected,
@@ -104,9 +154,11 @@ condition and witness:
 - **Drawing.** The tests read the SVG back by following its lines. Each play is drawn once, with its
   own scores under the right players. The right branches are pale, with a note that names the first
   better action. Each outline is dashed, surrounds its own positions and touches no other. The
-  headings and the key are right, and no words overlap or leave the page. Where Chromium is
-  installed, that's also checked in its fonts, for Latin, Greek, Cyrillic, Hebrew, Arabic and common
-  symbols. Widths are estimates, so other scripts or much wider fonts may still overlap.
+  headings, the key, the percentages and the expected scores are right, and no words overlap or
+  leave the page. Where Chromium is installed, that's also checked in its fonts, for Latin, Greek,
+  Cyrillic, Hebrew, Arabic and common symbols. Widths are estimates, so other scripts or much wider
+  fonts may still overlap. Odds change no enclosure, dimming or order, and the examples' pictures are
+  the same as before there were odds.
 - **How good the order is.** It comes from a search that stops after about a second, so it may not
   be the best. It never breaks up the enclosures more than the written order does, and it matches
   the best order's breaks on a thousand small games. From about 500 endings, it can stop well short.

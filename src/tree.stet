@@ -224,6 +224,7 @@ fn Tree.grow(edit self, game: Game, first_step: Size, past: [Frozen<Move>]) -> T
             spans(self, :position(position), old @endings.size, @endings.size)
           }
 
+          // The positions below the earlier branches are finished, and stay as they are.
           invariant every later in position + 1..@positions.size { are_side_by_side(self, later) }
 
           first_ending = @endings.size

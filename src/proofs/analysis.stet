@@ -65,7 +65,7 @@ proof fn same_endings_follow(before: Tree, after: Tree, position: Int, action: S
   prove every next in 0..before.positions.size {
     is_below(after, next, ending) == is_below(before, next, ending)
   } by {
-    same_endings_below(before, after, next, ending)
+    same_endings_below(before, after, next, ending)  // This is the induction down the tree.
   }
 }
 
@@ -84,7 +84,7 @@ proof fn same_losses(before: Tree, after: Tree, enclosure: Enclosure, action: St
         and can_follow(after, member, other, ending) == can_follow(before, member, other, ending)
     } by {
       same_endings_follow(before, after, member, action, ending)
-      same_endings_follow(before, after, member, other, ending)
+      same_endings_follow(before, after, member, other, ending)  // The same goes for the other.
     }
   }
 }

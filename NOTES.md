@@ -1,7 +1,9 @@
 # Notes
 
 ## Open questions about the spec
-None.
+- What should a habit mean if it depends on something that its player can't see, as when Bob's odds
+  depend on Ann's hidden card? No plan can follow it and keep rule 9. For now the picture shows it as
+  written, and `--solve` refuses it (rule 12). Should the picture be refused too?
 
 ## Rules that must always hold
 1. Two positions share an enclosure exactly when the same player chooses at both, having seen the
@@ -13,13 +15,18 @@ None.
 4. Every way to play my game is drawn once, with its own scores, however the branches are ordered.
 5. A dashed outline goes around all of its own positions, and touches no other.
 6. Reordering never leaves the enclosures more broken up than the order that I wrote.
-7. Odds never change enclosures, dimming or the order of branches.
+7. Odds, whether chance's or a habit's, never change enclosures, dimming or the order of branches.
 8. A plan is stable. Before rounding, neither player can raise their expected score by changing only
-   their own part of it.
-9. A plan's shares are the same throughout an enclosure, and add up to 100% before rounding. A dimmed
-   action gets none, even where play never goes.
+   their own free choices.
+9. A plan's shares are the same throughout an enclosure, and add up to 100% before rounding. A free
+   choice gives a dimmed action none, even where play never goes. A habit may give it some.
 10. A game with no odds that isn't being solved gives exactly the picture that it did before there
-    were odds and plans.
+    were odds and plans. A game with no odds in a player's turn gives exactly the picture and the
+    report that it did before there were habits.
+11. A plan follows every habit exactly, before rounding, even where play never goes. A player has a
+    habit at just the positions where an available action has odds written.
+12. No plan lets a player act on what she can't see. If she has a habit at one position, and other
+    shares or a free choice at one that looks the same, `--solve` tells me, and writes nothing.
 
 ## Other rules
 - A position that looks like no other is an enclosure by itself. It has a number, and its actions
@@ -28,8 +35,10 @@ None.
 - Chance has no enclosures or dimmed actions. Best and worst outcomes range over all that chance and
   every player, including the chooser, could do next, however unlikely it is.
 - Odds are written in digits alone, so `+2`, `2.0` and `1e3` are mistakes.
-- A turn with odds on any line shows percentages at all its positions, even those where that line
-  isn't available.
+- A turn of chance with odds on any line shows percentages at all its positions, even those where
+  that line isn't available.
+- Look-alike positions have the same habit if their shares are equal, as with `odds 1, 2` and
+  `odds 2, 4`. A habit never matches a free choice, even where there's only one action.
 - Only the losing action's own branch is dimmed. What follows it is judged separately.
 - If several alternatives beat an action, the picture names the first one written. Where look-alike
   positions list them differently, it goes by the position that the written order reaches first.
@@ -38,7 +47,7 @@ None.
   between their positions, and then for the written order. A game always gives the same picture.
 - The search for an order has a fixed budget, which suits a short exchange. A larger game may keep
   breaks that could be avoided, but its outlines are still right.
-- Where a player's own earlier choices keep her out of an enclosure, the plan gives all of it to the
+- Where a player's own earlier choices keep her from a free choice, the plan gives all of it to the
   first action that isn't dimmed. Shares that aren't reached needn't be good play.
 - An expected score in the picture has its sign written as the scores above it do.
 - The report shows a control character or a direction mark in a name as U+FFFD.

@@ -22,7 +22,7 @@ pub data Turn { line: Int, name: Text, mover: Mover, condition: Condition, offer
 pub data Offer { line: Int, move: Frozen<Move>, condition: Condition }
 
 // `seen_as` has what the move looks like to each of the other players who see it. It only has
-// `odds` if they're written, which they can only be for chance.
+// `odds` if they're written.
 pub data Move { turn: Text, mover: Mover, action: Text, seen_as: Map<Int, Text>, odds: Odds? }
 
 // Ends the play, with a score for each player.

@@ -38,12 +38,13 @@ type StepKind = turn(SampleTurn) | score(List<Int>)
 data SampleStep { kind: StepKind, condition: SampleCondition }
 
 // `scores` is empty until the play has ended. `odds` has each action's, and the total of those that
-// were available.
+// were available. `by_habit` says whether a player took it out of habit.
 pub data Play {
   turns: List<Int> = [],
   actions: List<Text> = [],
   looks: List<List<Look>> = [],
   odds: List<(Int, Int)> = [],
+  by_habit: List<Bool> = [],
   scores: List<Int> = [],
 }
 
@@ -176,12 +177,17 @@ pub fn sample(
 }
 
 // The same game, with odds on about half of chance's lines.
-pub fn Sample.with_odds(self, seed: Int) -> Sample {
+pub fn Sample.with_odds(self, seed: Int) -> Sample { @add_odds(seed, 0.5, to_players: false) }
+
+// The same game, with odds on some of the players' lines. Look-alikes may get different habits.
+pub fn Sample.with_habits(self, seed: Int) -> Sample { @add_odds(~seed, 0.3, to_players: true) }
+
+fn Sample.add_odds(self, seed: Int, how_often: F64, to_players: Bool) -> Sample {
   var rng = random.new(seed), steps = @steps
   for edit step in steps {
-    if edit step.kind is :turn(turn) and turn.mover is none {
+    if edit step.kind is :turn(turn) and (turn.mover is not none) == to_players {
       for edit offer in turn.offers {
-        if rng.chance(0.5) {
+        if rng.chance(how_often) {
           offer.odds = offer.names.map(_ => some_odds[rng.below(some_odds.size)])
         }
       }
@@ -338,6 +344,7 @@ fn Sample.play_all(edit self) {
             offer.odds.sum()
           })
 
+          is_habit = turn.mover is not none and offers.any(offer => not offer.odds.is_empty())
           for offer in offers {
             for at, name in offer.names {
               plays.push(Play {
@@ -345,6 +352,7 @@ fn Sample.play_all(edit self) {
                 actions: play.actions + [name],
                 looks: play.looks + [offer.looks],
                 odds: play.odds + [(offer.odds.get(at) else 1, total)],
+                by_habit: play.by_habit + [is_habit],
               })
             }
           }
@@ -452,6 +460,11 @@ pub fn Sample.odds_of(self, path: [Text]) -> (Int, Int) {
 // Whether any line of this position's turn has odds.
 pub fn Sample.has_odds_at(self, path: [Text]) -> Bool {
   @turn(@step_at(path)).offers.any(offer => not offer.odds.is_empty())
+}
+
+// Whether a player chooses here, and an available action has odds written.
+pub fn Sample.has_habit_at(self, path: [Text]) -> Bool {
+  @first_play_through(path).by_habit[path.size]
 }
 
 // In the order that they're written.

@@ -100,7 +100,7 @@ fn read_offers(edit line: Line, game: Game) -> List<Offer> {
   }
 
   witnesses = read_witnesses(edit line, game, turn.mover)
-  odds = read_odds(edit line, turn.mover, actions.size)
+  odds = read_odds(edit line, actions.size)
   List.filled_by(actions.size, index => {
     action = actions[index]
     var seen_as = Map<Int, Text>()
@@ -150,10 +150,9 @@ fn read_witnesses(edit line: Line, game: Game, mover: Mover) -> Map<Int, Text?> 
 // : odds 1, 3
 //
 // Returns each action's odds, which are none if the line doesn't give any.
-fn read_odds(edit line: Line, mover: Mover, action_count: Size) -> List<Odds?> {
+fn read_odds(edit line: Line, action_count: Size) -> List<Odds?> {
   if not line.skip(":") { return List.filled(action_count, none) }
   line.demand("odds")
-  if mover is not :chance { fail line.mistake("only chance's actions can have odds") }
 
   var odds = List<Odds?>()
   for word in line.names("an action's odds") {

@@ -103,14 +103,19 @@ test "a line of chance's actions may end with odds" {
   expect odds_of("  a: seen by everyone as a card:odds 7 # A comment") == [7]
 }
 
+test "so may a line of a player's" {
+  expect first_bid("  up: seen by Bob: odds 3").move.odds == 3
+  expect first_bid("  up: seen by Bob").move.odds is none
+}
+
 test "odds is still an ordinary name" {
   expect odds_of("  odds, long odds: seen by Ann as odds 2") == [none, none]
   expect odds_of("  odds: seen by Ann as odds: odds 2") == [2]
 }
 
-test "odds have to be chance's, and one whole number in range for each action" {
-  expect refusal(start + "  up: seen by Bob: odds 1") == "5: only chance's actions can have odds"
-  line = deal + "  high, low: seen by Ann: "
+test "odds have to be one whole number in range for each action, whoever moves" {
+  mover = each("chance", "Ann")
+  line = "players Ann\nturn card: {mover}\n  high, low: seen by Ann: "
   expect refusal(line + "odds 1") == "3: expected odds for 2 actions, but found 1"
   expect refusal(line + "odds 1, 3, 2") == "3: expected odds for 2 actions, but found 3"
   expect refusal(line + "odds") == "3: expected an action's odds, but the line ends"

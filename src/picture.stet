@@ -143,8 +143,8 @@ fn branches(analysis: Analysis, layout: Layout, solution: Solution?) -> Html {
   var dimmed: Html = "", others: Html = ""
   for index, position in analysis.tree.positions {
     column = layout.columns[position.step]
-    shares: List<Ratio> = if column.percent_end is none {
-      []
+    shares: List<Ratio>? = if column.percent_end is none {
+      none
     } else {
       shares_at(analysis, solution, index)
     }
@@ -153,7 +153,10 @@ fn branches(analysis: Analysis, layout: Layout, solution: Solution?) -> Html {
       x = column.fan_end
       y = layout.heights.of(branch.target)
       var label: Html = "<text x=\"{x}\" y=\"{y - 5}\">{branch.action}</text>"
-      if column.percent_end is some(end) { label.add(percentage(end, y - 5, shares[at])) }
+      if column.percent_end is some(end) and shares is some(known) {
+        label.add(percentage(end, y - 5, known[at]))
+      }
+
       if analysis.better_than(index, branch.action) is some(alternative) {
         dimmed.add("""
           <g class="dimmed branch" fill="{palette.dimmed_text}">{branch_line(layout, index, branch, palette.dimmed_line)}
@@ -174,11 +177,12 @@ fn branches(analysis: Analysis, layout: Layout, solution: Solution?) -> Html {
   "{dimmed}{others}"
 }
 
-// How often each of the position's branches is taken. Where a player chooses, that takes a plan.
-fn shares_at(analysis: Analysis, solution: Solution?, index: Size) -> List<Ratio> {
+// How often each of the position's branches is taken. For a free choice, that takes a plan.
+fn shares_at(analysis: Analysis, solution: Solution?, index: Size) -> List<Ratio>? {
   position = analysis.tree.positions[index]
   enclosure = analysis.enclosure_of.get(index) else return position.probabilities()
-  some(solved) = solution else panic("a player's turn has no odds")
+  some(solved) = solution
+    else return if position.has_habit() { position.probabilities() } else { none }
   position.branches.map(branch => solved.plan[enclosure].share(branch.action))
 }
 

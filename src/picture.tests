@@ -30,17 +30,21 @@ test "only a dimmed branch has a note, which names the first action that beats i
   }
 }
 
-test "just the branches of a turn with odds show percentages, which are the model's" (seed: Int) {
-  sample = model.drawable(seed).with_odds(seed)
+test "just habits and chance's turns with odds show percentages, which are the model's" (
+  seed: Int,
+) {
+  sample = model.drawable(seed).with_odds(seed).with_habits(seed)
   for path, branch in drawn(sample.source()).branches {
     (odds, total) = sample.odds_of(path)
     tenths = (2000 * odds + total) / (2 * total)
-    expected: Text? = if sample.has_odds_at(path[..path.size - 1]) {
-      "{tenths / 10}.{tenths % 10}%"
+    from = path[..path.size - 1]
+    is_shown = if sample.chooser(from) is none {
+      sample.has_odds_at(from)
     } else {
-      none
+      sample.has_habit_at(from)
     }
 
+    expected: Text? = if is_shown { "{tenths / 10}.{tenths % 10}%" } else { none }
     expect branch.percentage?.text == expected
   }
 }
@@ -60,6 +64,24 @@ test "a percentage is out of what's available, on lines with odds or without" {
   expect shown.sorted() == [
     "heads ace 6.3%", "heads joker 87.5%", "heads king 6.3%", "tails ace 50.0%", "tails king 50.0%",
   ]
+}
+
+test "a habit shows percentages, even where it's dimmed, and a free choice in its turn has none" {
+  picture = drawn("""
+    players Ann, Bob, Cy
+    turn card: chance
+      high, low: seen by Ann
+    turn opening: Ann
+      fold: seen by Bob
+      bet if card is high: seen by Bob
+      bet if card is low: seen by Bob: odds 2
+    score 1, 0, -1 if opening is bet
+    score 0, 1, -1
+    """)
+  shown =
+    picture.branches.filter_map((path, branch) => "{path.join(" ")} {try branch.percentage?.text}")
+  expect shown.sorted() == ["low bet 66.7%", "low fold 33.3%"]
+  expect picture.dimmed.has(["low", "fold"])
 }
 
 test "a solved picture has the plan's share or chance's probability on every branch" (seed: Int) {
@@ -105,9 +127,11 @@ test "each expected score is under its player's scores" {
   }
 }
 
-test "odds change no enclosure, number, dimming or order" (seed: Int) {
+test "odds change no enclosure, number, dimming or order" (seed: Int, has_habits: Bool) {
   sample = model.drawable(seed)
-  (before, after) = (drawn(sample.source()), drawn(sample.with_odds(seed).source()))
+  with_odds = sample.with_odds(seed)
+  changed = if has_habits { with_odds.with_habits(seed) } else { with_odds }
+  (before, after) = (drawn(sample.source()), drawn(changed.source()))
   expect enclosed(after) == enclosed(before) and after.dimmed == before.dimmed
   for path, branch in after.branches { expect branch.to.y == before.branches[path].to.y }
   for path, spot in after.positions {
@@ -377,6 +401,10 @@ test "all the words and markers are on the page, and none overlap" (seed: Int) {
 
 test "nor do any with odds" (seed: Int) {
   expect_legible(drawn(model.drawable(seed).with_odds(seed).source()))
+}
+
+test "nor do any with habits" (seed: Int) {
+  expect_legible(drawn(model.drawable(seed).with_habits(seed).source()))
 }
 
 test "nor do any with a plan" (seed: Int) {

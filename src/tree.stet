@@ -12,8 +12,8 @@ pub data Tree { positions: List<Position>, endings: List<Ending> }
 pub data Position { step: Size, mover: Mover, past: List<Frozen<Move>>, branches: List<Branch> }
 
 // The endings that can follow a branch are side by side, from `first_ending` up to `end_ending`.
-// Its `odds` only mean something where chance moves.
-pub data Branch { action: Text, odds: Odds, target: Target, first_ending: Size, end_ending: Size }
+// It only has `odds` if they're written.
+pub data Branch { action: Text, odds: Odds?, target: Target, first_ending: Size, end_ending: Size }
 
 pub type Target = position(Size) | ending(Size)
 
@@ -26,14 +26,23 @@ pub fn Position.offers(self, action: Str) -> Bool {
   @branches.any(branch => branch.action == action)
 }
 
-// How likely chance is to take each branch.
+pub fn Branch.odds_or_one(self) -> Int { @odds else 1 }
+
+pub fn Position.total_odds(self) -> Int { @branches.sum(branch => branch.odds_or_one()) }
+
+// A player who has no habit at a position chooses freely there.
+pub fn Position.has_habit(self) -> Bool {
+  @mover is :player(_) and @branches.any(branch => branch.odds is not none)
+}
+
+// How likely chance, or a habit, is to take each branch.
 pub fn Position.probabilities(self) -> List<Ratio> {
   claim result.size == @branches.size and every at, branch in @branches {
-    is_quotient(result[at], branch.odds, @branches.sum(other => Int(other.odds)))
+    is_quotient(result[at], branch.odds else 1, @branches.sum(other => Int(other.odds else 1)))
   }
 
-  total = @branches.sum(branch => Int(branch.odds))
-  @branches.map(branch => Ratio.of(branch.odds, total))
+  total = @total_odds()
+  @branches.map(branch => Ratio.of(branch.odds_or_one(), total))
 }
 
 // Whether some path of branches goes from `target` to this ending. It doesn't look at their ranges.
@@ -123,7 +132,7 @@ spec fn follows_turn(game: Game, tree: Tree, position: Position) -> Bool {
       if is_met(offer.condition, position.past) {
         any branch in position.branches {
           branch.action == offer.move.action
-            and branch.odds == (offer.move.odds else 1)
+            and branch.odds == offer.move.odds
             and comes_next(
               game,
               tree,
@@ -209,7 +218,7 @@ fn Tree.grow(edit self, game: Game, first_step: Size, past: [Frozen<Move>]) -> T
           invariant @positions[position].step == step and @positions[position].mover == turn.mover
           invariant every at, branch in @positions[position].branches {
             branch.action == moves[at].action
-              and branch.odds == (moves[at].odds else 1)
+              and branch.odds == moves[at].odds
               and comes_next(game, self, step + 1, past + [moves[at]], branch.target)
           }
 
@@ -231,7 +240,7 @@ fn Tree.grow(edit self, game: Game, first_step: Size, past: [Frozen<Move>]) -> T
           target = @grow(game, step + 1, past + [move])
           branch = Branch {
             action: move.action,
-            odds: move.odds else 1,
+            odds: move.odds,
             target,
             first_ending,
             end_ending: @endings.size,

@@ -125,13 +125,13 @@ test "a careless game is refused exactly when the model finds a flaw, and for th
   expect sample.flaws.is_empty()
 }
 
-test "each branch has the model's odds" (seed: Int) {
-  sample = model.drawable(seed).with_odds(seed)
+test "the odds and the habits are the model's" (seed: Int) {
+  sample = model.drawable(seed).with_odds(seed).with_habits(seed)
   for position in unfold(parse.game(sample.source())).positions {
     path = position.past.map(move => move.action)
-    total = position.branches.sum(branch => Int(branch.odds))
+    expect position.has_habit() == sample.has_habit_at(path)
     for branch in position.branches {
-      expect sample.odds_of(path + [branch.action]) == (branch.odds, total)
+      expect sample.odds_of(path + [branch.action]) == (branch.odds_or_one(), position.total_odds())
     }
   }
 }

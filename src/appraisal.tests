@@ -1,5 +1,6 @@
 import big { Integer }
 import random
+import ./habits
 import ./model
 import ./stakes { Shares, Stakes }
 
@@ -16,7 +17,7 @@ fn random_plan(choices: Choices, seed: Int) -> List<Split> {
 test "any plan's expected scores, best replies and worths are the model's" (seed: Int) {
   sample = model.duel(seed, max_turns: 4)
   analysis = Analysis.new(sample.source(), effort: 30_000)
-  choices = Choices.new(analysis)
+  choices = Choices.new(analysis, habits.find(analysis))
   plan = random_plan(choices, seed)
   knowledge = analysis.enclosures.map(enclosure => {
     path = analysis.tree.positions[enclosure.members[0]].past.map(move => move.action)

@@ -4,12 +4,14 @@
 import ./analysis { Analysis }
 import ./game { Score }
 import ./ratio { Ratio }
+import ./split { Split }
 
 // Choices 0 and 1 stand for each player's not having chosen yet. The others are numbered from 2.
 pub data Choice { number: Size, action: Text, is_dimmed: Bool }
 
-// `after` is the player's choice before this one. The choices are in written order.
-pub data Decision { player: Size, after: Size, choices: List<Choice> }
+// `after` is the player's choice before this one. The choices are in written order. She picks
+// among them freely, unless she has a `habit`.
+pub data Decision { player: Size, after: Size, choices: List<Choice>, habit: Split? }
 
 // How play gets somewhere: the probability of chance's part, and each player's latest choice.
 pub data Trail { chance: Ratio, latest: [Size; 2] }
@@ -21,7 +23,7 @@ pub data Choices {
   endings: List<Trail>,
 }
 
-pub fn Choices.new(analysis: Analysis) -> Choices {
+pub fn Choices.new(analysis: Analysis, habits: [Split?]) -> Choices {
   require analysis.game.players.size == 2
   claim result.decisions.size == analysis.enclosures.size
     and every index, decision in result.decisions {
@@ -59,16 +61,13 @@ pub fn Choices.new(analysis: Analysis) -> Choices {
   decisions = List.filled_by(analysis.enclosures.size, index => {
     player = analysis.enclosures[index].view.player
     first = analysis.enclosures[index].members[0]
-
-    // Endings are numbered in the order that they were written.
-    written = analysis.tree.positions[first].branches.sorted_by(branch => branch.first_ending)
-    choices = written.map(branch => Choice {
+    choices = analysis.tree.positions[first].written_branches().map(branch => Choice {
       number: numbers[(index, branch.action)],
       action: branch.action,
       is_dimmed: analysis.better_than(first, branch.action) is not none,
     })
 
-    Decision { player, after: positions[first].latest[player], choices }
+    Decision { player, after: positions[first].latest[player], choices, habit: habits[index] }
   })
 
   Choices { count: 2 + numbers.size, decisions, positions, endings }

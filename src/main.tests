@@ -188,6 +188,27 @@ test "--solve refuses three players, and leaves the last picture alone" with sce
   })
 }
 
+test "a habit that depends on a hidden card is drawn, but --solve refuses it" with scenarios {
+  with_tool(() => {
+    write_file("out.svg", "old")
+    peeking = rare_bluff.replace(
+      "call, fold: seen by Ann",
+      "call, fold if card is high: seen by Ann\n  call, fold if card is low: seen by Ann: odds 3, 1",
+    )
+    expect run_command(each("--solve", "--solve -o out.svg"), input: peeking) == refusal(
+      1,
+      "line 7: Bob can't tell two positions apart, so no plan can have "
+        + "a free choice when card is high and opening is bet, "
+        + "and the habit (call: 3, fold: 1) when card is low and opening is bet",
+    )
+    expect read_file("out.svg") == "old"
+
+    drawn = read_svg(run_command("", input: peeking).stdout)
+    expect drawn.branches[["low", "bet", "call"]].percentage?.text == "75.0%"
+    expect drawn.branches[["high", "bet", "call"]].percentage is none
+  })
+}
+
 test "--solve still warns of a line that no play reaches" with scenarios {
   with_tool(() => {
     expect run_command("--solve", input: rare_bluff + "\nscore 9, 9") == CommandResult {

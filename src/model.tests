@@ -494,6 +494,20 @@ pub fn Sample.is_consistent(self) -> Bool {
   @look_alikes.all((_, group) => group.all(path => @actions_at(path) == @actions_at(group[0])))
 }
 
+// Each action's share, as a fraction in lowest terms. It's empty where there's no habit.
+pub fn Sample.habit_at(self, path: [Text]) -> Map<Text, (Int, Int)> {
+  if not @has_habit_at(path) { return Map() }
+  Map.of(@actions_at(path).keys(), action => {
+    (odds, total) = @odds_of(path + [action])
+    (action, (odds / odds.gcd(total), total / odds.gcd(total)))
+  })
+}
+
+// Whether the positions that look alike have the same habit, or all have none.
+pub fn Sample.habits_agree(self) -> Bool {
+  @look_alikes.all((_, group) => group.all(path => @habit_at(path) == @habit_at(group[0])))
+}
+
 // Whether every play after `action` scores less for the chooser than every play after
 // `alternative`, from each position that looks like this one.
 pub fn Sample.loses_to(self, path: [Text], action: Text, alternative: Text) -> Bool {

@@ -4,6 +4,7 @@ import ./appraisal { Appraisal }
 import ./choices { Choices }
 import ./equilibrium
 import ./game { Mistake }
+import ./habits
 import ./split { Split }
 
 pub type Solution {
@@ -14,7 +15,7 @@ pub type Solution {
   claim @appraisal.expected == @appraisal.best
 
 pub fn Solution.new(analysis: Analysis) -> Solution {
-  claim succeeds == (analysis.game.players.size == 2)
+  claim succeeds == (analysis.game.players.size == 2 and habits.all_agree(analysis))
 
   // The plan that's given is the one that was appraised.
   claim if succeeds and Appraisal.new(analysis, result.choices, result.plan) returns appraisal {
@@ -38,7 +39,7 @@ pub fn Solution.new(analysis: Analysis) -> Solution {
     }
   }
 
-  choices = Choices.new(analysis)
+  choices = Choices.new(analysis, habits.find(analysis))
   plan = equilibrium.find(analysis, choices)
 
   // The appraisal knows nothing of how the plan was found, and lets players take dimmed actions.

@@ -26,9 +26,22 @@ pub fn Position.offers(self, action: Str) -> Bool {
   @branches.any(branch => branch.action == action)
 }
 
+// Endings are numbered in the order that they were written, however the branches are reordered.
+pub fn Position.written_branches(self) -> List<Branch> {
+  @branches.sorted_by(branch => branch.first_ending)
+}
+
 pub fn Branch.odds_or_one(self) -> Int { @odds else 1 }
 
-pub fn Position.total_odds(self) -> Int { @branches.sum(branch => branch.odds_or_one()) }
+pub spec fn sum_of_odds(position: Position) -> Int {
+  position.branches.sum(branch => Int(branch.odds else 1))
+}
+
+pub fn Position.total_odds(self) -> Int {
+  claim result == sum_of_odds(self)
+
+  @branches.sum(branch => branch.odds_or_one())
+}
 
 // A player who has no habit at a position chooses freely there.
 pub fn Position.has_habit(self) -> Bool {
@@ -38,7 +51,7 @@ pub fn Position.has_habit(self) -> Bool {
 // How likely chance, or a habit, is to take each branch.
 pub fn Position.probabilities(self) -> List<Ratio> {
   claim result.size == @branches.size and every at, branch in @branches {
-    is_quotient(result[at], branch.odds else 1, @branches.sum(other => Int(other.odds else 1)))
+    is_quotient(result[at], branch.odds else 1, sum_of_odds(self))
   }
 
   total = @total_odds()

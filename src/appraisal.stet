@@ -1,6 +1,7 @@
-// Works out what the players can expect from a plan, and what they could get by leaving it.
+// Works out what the players can expect from a plan, and what they could get by changing their
+// free choices.
 import ./analysis { Analysis }
-import ./choices { Choices }
+import ./choices { Choices, Decision }
 import ./ratio { Ratio }
 import ./split { Split }
 
@@ -26,9 +27,7 @@ pub fn Appraisal.new(analysis: Analysis, choices: Choices, plan: [Split]) -> App
   }
 
   for decision in choices.decisions.reversed() {
-    var best = gains[decision.choices[0].number]
-    for choice in decision.choices { best = best.max(gains[choice.number]) }
-    gains[decision.after] = gains[decision.after].add(best)
+    gains[decision.after] = gains[decision.after].add(gain_from(decision, gains))
   }
 
   var worths = List<List<Ratio>?>()
@@ -51,6 +50,22 @@ pub fn Appraisal.new(analysis: Analysis, choices: Choices, plan: [Split]) -> App
 }
 
 pub fn Appraisal.is_stable(self) -> Bool { @expected == @best }
+
+// A player who is playing her best still keeps to her habits.
+fn gain_from(decision: Decision, gains: [Ratio]) -> Ratio {
+  if decision.habit is some(habit) {
+    var average = Ratio.of(0)
+    for choice in decision.choices {
+      average = average.add(habit.share(choice.action).mul(gains[choice.number]))
+    }
+
+    return average
+  }
+
+  var best = gains[decision.choices[0].number]
+  for choice in decision.choices { best = best.max(gains[choice.number]) }
+  best
+}
 
 // A choice's weight is the product of its share and those of its player's choices before it.
 fn weights_of(choices: Choices, plan: [Split]) -> List<Ratio> {

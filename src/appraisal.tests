@@ -8,6 +8,7 @@ import ./stakes { Shares, Stakes }
 fn random_plan(choices: Choices, seed: Int) -> List<Split> {
   var rng = random.new(seed)
   choices.decisions.map(decision => {
+    if decision.habit is some(habit) { return habit }
     var parts = Map.of(decision.choices, choice => (choice.action, Integer.from_int(rng.below(3))))
     parts[decision.choices[rng.below(decision.choices.size)].action] = Integer.from_int(1)
     Split.new(parts)
@@ -15,7 +16,14 @@ fn random_plan(choices: Choices, seed: Int) -> List<Split> {
 }
 
 test "any plan's expected scores, best replies and worths are the model's" (seed: Int) {
-  sample = model.duel(seed, max_turns: 4)
+  expect_as_modeled(model.duel(seed, max_turns: 4), seed)
+}
+
+test "so are those of a plan with habits" (seed: Int) {
+  expect_as_modeled(model.duel(seed, max_turns: 4).with_solvable_habits(seed), seed)
+}
+
+fn expect_as_modeled(sample: model.Sample, seed: Int) {
   analysis = Analysis.new(sample.source(), effort: 30_000)
   choices = Choices.new(analysis, habits.find(analysis))
   plan = random_plan(choices, seed)

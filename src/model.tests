@@ -199,6 +199,42 @@ fn Sample.add_odds(self, seed: Int, how_often: F64, to_players: Bool) -> Sample 
   sample
 }
 
+// The same game, with habits in about a third of its groups of look-alikes. Each of a player's
+// lines is written again for each position that has it, so one turn can mix habits and free
+// choices.
+pub fn Sample.with_solvable_habits(self, seed: Int) -> Sample {
+  var rng = random.new(~seed), copies = Map<(Int, Int), List<SampleOffer>>()  // by step and line
+  for _, group in @look_alikes {
+    is_habit = rng.chance(0.35)
+    odds_of =
+      Map.of(@actions_at(group[0]).keys(), name => (name, some_odds[rng.below(some_odds.size)]))
+    for path in group {
+      past = Play { turns: copy @first_play_through(path).turns[..path.size], actions: path }
+      for line, offer in @turn(@step_at(path)).offers {
+        if not offer.condition.holds(past) { continue }
+        copies.get_or_insert((@step_at(path), line), []).push(SampleOffer {
+          ..offer,
+          condition: if path.is_empty() { offer.condition } else { just_this(past) },
+          odds: if is_habit { offer.names.map(name => odds_of[name]) } else { [] },
+        })
+      }
+    }
+  }
+
+  var steps = @steps
+  for index, edit step in steps {
+    if edit step.kind is :turn(turn) {
+      for line, offer in replace(edit turn.offers, []) {
+        turn.offers.append(copies.get((index, line)) else [offer])
+      }
+    }
+  }
+
+  var sample = Sample { ..self, steps }
+  sample.play_all()
+  sample
+}
+
 fn Sample.random_turn(
   self,
   edit rng: random.Rng,

@@ -108,6 +108,15 @@ test "a solved picture has the plan's share or chance's probability on every bra
   expect enclosed(picture) == enclosed(plain) and plain.with_class("expected").is_empty()
 }
 
+test "a plan adds the free choices' percentages, and leaves the habits' as they were" (seed: Int) {
+  source = model.duel(seed, max_turns: 5).with_solvable_habits(seed).source()
+  with_plan = solved(source)
+  for path, branch in drawn(source).branches {
+    shown = with_plan.branches[path].percentage else panic("{path} has no percentage")
+    if branch.percentage is some(before) { expect shown.text == before.text }
+  }
+}
+
 test "each expected score is under its player's scores" {
   picture = solved("""
     players Ann, Bob

@@ -22,11 +22,12 @@ pub fn Solution.new(analysis: Analysis) -> Solution {
     identical(result.appraisal, appraisal)
   }
 
-  // An action that has any part of an enclosure isn't dimmed there.
+  // An action that has any part of a free choice isn't dimmed there.
   claim if succeeds {
     result.plan.size == analysis.enclosures.size and every index, enclosure in analysis.enclosures {
       every action, _ in result.plan[index].parts {
-        analysis.better_than(enclosure.members[0], action) is none
+        analysis.tree.positions[enclosure.members[0]].has_habit()
+          or analysis.better_than(enclosure.members[0], action) is none
       }
     }
   }

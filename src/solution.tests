@@ -6,8 +6,8 @@ const kuhn: [u8] = embed "../examples/kuhn.game"
 
 fn solve(source: Str) -> Solution { Solution.new(Analysis.new(source, effort: 0)) }
 
-// Expects each position's shares to add up to 1, to match its look-alikes', and to leave out the
-// actions that the model dims.
+// Expects each position's shares to add up to 1, to match its look-alikes', and to follow the
+// model's habit, or else leave out the actions that the model dims.
 fn checked_shares(sample: Sample) -> Shares {
   analysis = Analysis.new(sample.source(), effort: 30_000)
   solution = Solution.new(analysis)
@@ -20,7 +20,13 @@ fn checked_shares(sample: Sample) -> Shares {
       share = solution.plan[enclosure].share(action)
       expect shares.get_or_insert((known, action), share) == share
       expect not share.numerator.negative
-      if sample.is_dimmed(path, action) { expect share.is_zero() }
+      if sample.has_habit_at(path) {
+        (odds, available) = sample.odds_of(path + [action])
+        expect share == Ratio.of(odds, available)
+      } else if sample.is_dimmed(path, action) {
+        expect share.is_zero()
+      }
+
       total = total.add(share)
     }
 
@@ -48,6 +54,36 @@ test "no way of playing beats the plan, for either player" {
 // These are too large for the model to try, but Solution.new panics if its plan isn't stable.
 test "larger games get stable plans, which give dimmed actions nothing" (seed: Int) {
   _ = checked_shares(model.duel(seed))
+}
+
+test "with habits, no way of making the free choices beats the plan" {
+  set_time_limit(120s)
+  var tried = 0, mixed = 0, mistaken = 0
+  for seed in 0..600 {
+    sample = model.duel(seed, max_turns: 4).with_solvable_habits(seed)
+    shares = checked_shares(sample)
+    stakes = Stakes.of(sample, shares) else continue
+    for player in 0..2 { expect stakes.best(player) == stakes.expected(player) }
+
+    paths = sample.look_alikes.values().map(group => group[0])
+    habitual = paths.filter(path => sample.has_habit_at(path))
+    if habitual.is_empty() { continue }
+    tried += 1
+    mixes_freely = shares.any(((known, _), share) => {
+      share.denominator.to_int() != 1 and not habitual.has(sample.look_alikes[known][0])
+    })
+
+    if mixes_freely { mixed += 1 }
+    if habitual.any(path => sample.actions_at(path).any(action => sample.is_dimmed(path, action))) {
+      mistaken += 1
+    }
+  }
+
+  expect tried >= 400 and mixed >= 30 and mistaken >= 100
+}
+
+test "larger games get stable plans, which follow their habits" (seed: Int) {
+  _ = checked_shares(model.duel(seed).with_solvable_habits(seed))
 }
 
 test "Kuhn poker is worth its known eighteenth" {

@@ -163,22 +163,43 @@ test "--solve prints the same report whether or not it saves a picture" with sce
   })
 }
 
+fn with_reply_odds(odds: Str) -> Text {
+  rare_bluff.replace("call, fold: seen by Ann", "call, fold: seen by Ann: odds {odds}")
+}
+
+test "--solve reports a habit, and saves it in the picture with its answer" with scenarios {
+  with_tool(() => {
+    write_file("timid.game", with_reply_odds("1, 2"))
+    result = run_command("timid.game --solve -o timid.svg")
+    expect result.exit_code == 0 and result.stderr == ""
+    expect result.stdout.starts_with("Ann expects 0.333\nBob expects -0.333\n")
+    expect result.stdout.contains("3. Bob has seen bet (Ann) (habit)\n")
+
+    saved = read_svg(read_file("timid.svg") else panic("the picture wasn't saved"))
+    expect saved.branches[["low", "bet"]].percentage?.text == "100.0%"
+    expect saved.branches[["low", "bet", "call"]].percentage?.text == "33.3%"
+  })
+}
+
 test "wrong odds are a mistake at their line" with scenarios {
   with_tool(() => {
     expect run_command("", input: rare_bluff.replace("odds 1, 3", "odds 1, 3, 2"))
       == refusal(1, "line 3: expected odds for 2 actions, but found 3")
     expect run_command("--solve", input: rare_bluff.replace("odds 1, 3", "odds 0, 3"))
       == refusal(1, `line 3: odds are whole numbers from 1 to 1,000,000, and "0" isn't one`)
+    expect run_command("--solve", input: with_reply_odds("1, 2, 3"))
+      == refusal(1, "line 8: expected odds for 2 actions, but found 3")
   })
 }
 
 test "--solve refuses three players, and leaves the last picture alone" with scenarios {
+  habit = each("", ": odds 2, 1")
   with_tool(() => {
     write_file("out.svg", "old")
     three = """
       players Ann, Bob, Cy
       turn move: Ann
-        left, right: seen by nobody
+        left, right: seen by nobody{habit}
       score 1, 0, -1 if move is left
       score 0, 1, -1
       """

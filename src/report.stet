@@ -16,8 +16,12 @@ pub fn write(analysis: Analysis, solution: Solution) -> Text {
 
   for index, entry in key.entries(analysis, Grid.new(analysis.tree)) {
     worths = solution.appraisal.worths[entry.enclosure]
-    lines.push("{index + 1}. {entry.text}{if worths is none { " (not reached)" } else { "" }}")
-    for at, choice in solution.choices.decisions[entry.enclosure].choices {
+    decision = solution.choices.decisions[entry.enclosure]
+    var heading = "{index + 1}. {entry.text}"
+    if decision.habit is not none { heading.add(" (habit)") }
+    if worths is none { heading.add(" (not reached)") }
+    lines.push(heading)
+    for at, choice in decision.choices {
       share = solution.plan[entry.enclosure].share(choice.action)
       worth = if worths is some(known) { ", worth {known[at].to_fixed(3)}" } else { "" }
       lines.push("  {choice.action}: {share.to_percent()}{worth}")

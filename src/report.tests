@@ -178,14 +178,22 @@ test "an enclosure that isn't reached has shares, but no worths" {
 }
 
 test "the headings are the picture's key, and the actions are in written order" (seed: Int) {
-  sample = model.duel(seed, max_turns: 5)
+  expect_headings_and_actions(model.duel(seed, max_turns: 5))
+}
+
+test "just the headings where there's a habit say so" (seed: Int) {
+  expect_headings_and_actions(model.duel(seed, max_turns: 5).with_solvable_habits(seed))
+}
+
+fn expect_headings_and_actions(sample: model.Sample) {
   analysis = Analysis.new(sample.source(), effort: 30_000)
   drawing = read_svg(picture.draw(analysis))
   var entries = List<(Int, List<Text>)>()
   for _, group in sample.look_alikes {
     (number, text) = drawing.key_at(drawing.positions[group[0]]) else panic("it's in the key")
     actions = sample.actions_at(group[0]).map(action => "  {action}")
-    entries.push((number.to_int() else panic("it's a number"), ["{number}. {text}"] + actions))
+    heading = "{number}. {text}{if sample.has_habit_at(group[0]) { " (habit)" } else { "" }}"
+    entries.push((number.to_int() else panic("it's a number"), [heading] + actions))
   }
 
   totals = Set.of(sample.plays.map(play => play.scores.sum()))
@@ -239,4 +247,168 @@ test "the largest scores are exact" {
 test "a name can't send codes to the terminal" {
   expect report_on("players A\u{1b}c, B\nturn t: chance\n  x: seen by B\nscore 0, 0")
     == "A\u{fffd}c expects 0.000\nB expects 0.000\n"
+}
+
+test "if Bob only calls one time in three, Ann always bets" {
+  source = """
+    players Ann, Bob
+    turn card: chance
+      high, low: seen by Ann: odds 1, 3
+    turn opening: Ann
+      bet, fold: seen by Bob
+    score -1, 1 if opening is fold
+    turn reply: Bob
+      call, fold: seen by Ann: odds 1, 2
+    score 1, -1 if reply is fold
+    score 2, -2 if card is high
+    score -2, 2
+
+    """
+  expect report_on(source) == """
+    Ann expects 0.333
+    Bob expects -0.333
+    1. Ann has seen high (chance)
+      bet: 100.0%, worth 1.333
+      fold: 0.0%, worth -1.000
+    2. Ann has seen low (chance)
+      bet: 100.0%, worth 0.000
+      fold: 0.0%, worth -1.000
+    3. Bob has seen bet (Ann) (habit)
+      call: 33.3%, worth 1.000
+      fold: 66.7%, worth -1.000
+
+    """
+}
+
+test "Ann can bluff by habit, and still choose freely with a good card" {
+  source = """
+    players Ann, Bob
+    turn card: chance
+      high, low: seen by Ann: odds 1, 3
+    turn opening: Ann
+      bet, fold if card is high: seen by Bob
+      bet, fold if card is low: seen by Bob: odds 1, 19
+    score -1, 1 if opening is fold
+    turn reply: Bob
+      call, fold: seen by Ann
+    score 1, -1 if reply is fold
+    score 2, -2 if card is high
+    score -2, 2
+
+    """
+  expect report_on(source) == """
+    Ann expects -0.425
+    Bob expects 0.425
+    1. Ann has seen high (chance)
+      bet: 100.0%, worth 1.000
+      fold: 0.0%, worth -1.000
+    2. Ann has seen low (chance) (habit)
+      bet: 5.0%, worth 1.000
+      fold: 95.0%, worth -1.000
+    3. Bob has seen bet (Ann)
+      call: 0.0%, worth -1.478
+      fold: 100.0%, worth -1.000
+
+    """
+}
+
+test "both players can have habits everywhere, even of taking a dimmed action" {
+  source = """
+    players Ann, Bob
+    turn card: chance
+      high, low: seen by Ann: odds 1, 3
+    turn opening: Ann
+      bet: seen by Bob: odds 3
+      fold: seen by Bob
+    score -1, 1 if opening is fold
+    turn reply: Bob
+      call, fold: seen by Ann: odds 1, 1
+    score 1, -1 if reply is fold
+    score 2, -2 if card is high
+    score -2, 2
+
+    """
+  expect report_on(source) == """
+    Ann expects -0.250
+    Bob expects 0.250
+    1. Ann has seen high (chance) (habit)
+      bet: 75.0%, worth 1.500
+      fold: 25.0%, worth -1.000
+    2. Ann has seen low (chance) (habit)
+      bet: 75.0%, worth -0.500
+      fold: 25.0%, worth -1.000
+    3. Bob has seen bet (Ann) (habit)
+      call: 50.0%, worth 1.000
+      fold: 50.0%, worth -1.000
+
+    """
+}
+
+test "a worth keeps to later habits, which are marked even if they aren't reached" {
+  source = """
+    players Ann, Bob
+    turn coin: chance
+      heads, tails: seen by nobody
+    turn offer: Ann
+      settle, peek: seen by Bob
+    score 5, 5 if offer is settle
+    turn glimpse: chance
+      shiny, dull if coin is heads: seen by Ann: odds 3, 1
+      shiny, dull if coin is tails: seen by Ann
+    turn guess: Ann
+      heads, tails: seen by Bob: odds 4, 1
+    score 9, 1 if coin is heads and guess is heads or coin is tails and guess is tails
+    score 0, 10
+
+    """
+  expect report_on(source) == """
+    Ann expects 5.000
+    Bob expects 5.000
+    1. Ann has seen nothing
+      settle: 100.0%, worth 5.000
+      peek: 0.0%, worth 4.500
+    2. Ann has seen peek (Ann), then dull (chance) (habit) (not reached)
+      heads: 80.0%
+      tails: 20.0%
+    3. Ann has seen peek (Ann), then shiny (chance) (habit) (not reached)
+      heads: 80.0%
+      tails: 20.0%
+
+    """
+}
+
+test "the free choices around a habit can still be mixed" {
+  source = """
+    players Ann, Bob
+    turn card: chance
+      high, middle, low: seen by Ann: odds 4, 1, 5
+    turn opening: Ann
+      bet, fold if card is not middle: seen by Bob
+      bet, fold if card is middle: seen by Bob: odds 1, 1
+    score -1, 1 if opening is fold
+    turn reply: Bob
+      call, fold: seen by Ann
+    score 1, -1 if reply is fold
+    score 2, -2 if card is high
+    score 0, 0 if card is middle
+    score -2, 2
+
+    """
+  expect report_on(source) == """
+    Ann expects 0.133
+    Bob expects -0.133
+    1. Ann has seen high (chance)
+      bet: 100.0%, worth 1.667
+      fold: 0.0%, worth -1.000
+    2. Ann has seen middle (chance) (habit)
+      bet: 50.0%, worth 0.333
+      fold: 50.0%, worth -1.000
+    3. Ann has seen low (chance)
+      bet: 23.3%, worth -1.000
+      fold: 76.7%, worth -1.000
+    4. Bob has seen bet (Ann)
+      call: 66.7%, worth -1.000
+      fold: 33.3%, worth -1.000
+
+    """
 }

@@ -28,6 +28,19 @@ diff - sums <<END
 4030317013 13776 tipoff.svg
 END
 
+# So do their reports and solved pictures, from before there were habits.
+for name in ambush bluff kuhn smuggler; do
+  "$PROGRAM" "$examples/$name.game" --solve -o plan.svg > plan.txt
+  cat plan.txt plan.svg > "$name.solved"
+done
+cksum ambush.solved bluff.solved kuhn.solved smuggler.solved > sums
+diff - sums <<END
+3652926215 9291 ambush.solved
+3416387126 6889 bluff.solved
+3226936558 33337 kuhn.solved
+3358759875 18650 smuggler.solved
+END
+
 expect_count kuhn.svg enclosure 12
 expect_count kuhn.svg 'dimmed branch' 8
 

@@ -18,12 +18,12 @@ turn last word: Ann if after a check is bet
 """
 
 
-def kuhn(odds, scores):
+def kuhn(odds, scores, betting=BETTING):
     deals = list(itertools.permutations(range(13), 2))
     game = "players Ann, Bob\nturn deal: chance\n"
     for hers, his in deals:
         game += f"  {hers} {his}: seen by Ann as {hers}, Bob as {his}: odds {odds()}\n"
-    game += BETTING
+    game += betting
     for hers, his in deals:
         showdown = 1 if hers > his else -1
         for won, test in [
@@ -66,3 +66,23 @@ def large(won):
 uneven = solve(kuhn(lambda: rng.randint(1, 10**6), lambda won: f"{large(won)}, {large(-won)}"))
 if uneven[2] != "Other plans may be stable too" or len(uneven) != 3 + 52 * 3:
     sys.exit(f"the report is wrong: {uneven}")
+
+
+# Each player has habits with every other card. No two have the same odds, so few factors cancel.
+def with_habits(turn, actions):
+    lines = turn + "\n"
+    for card in range(13):
+        others = [other for other in range(13) if other != card]
+        deals = [f"{card} {other}" if ": Ann" in turn else f"{other} {card}" for other in others]
+        odds = f": odds {rng.randint(1, 10**6)}, {rng.randint(1, 10**6)}" if card % 2 else ""
+        lines += actions.replace(":", f" if deal is {' or '.join(deals)}:") + odds + "\n"
+    return lines
+
+
+rules = BETTING.splitlines()
+betting = "".join(map(with_habits, rules[::2], rules[1::2]))
+habitual = solve(
+    kuhn(lambda: rng.randint(1, 10**6), lambda won: f"{large(won)}, {large(-won)}", betting)
+)
+if sum("(habit)" in line for line in habitual) != 4 * 6 or len(habitual) != 3 + 52 * 3:
+    sys.exit(f"the report is wrong: {habitual}")

@@ -24,7 +24,7 @@ pub data Choices {
 }
 
 pub fn Choices.new(analysis: Analysis, habits: [Split?]) -> Choices {
-  require analysis.game.players.size == 2
+  require analysis.game.players.size == 2 and habits.size == analysis.enclosures.size
   claim result.decisions.size == analysis.enclosures.size
     and every index, decision in result.decisions {
       every choice in decision.choices {
@@ -33,6 +33,8 @@ pub fn Choices.new(analysis: Analysis, habits: [Split?]) -> Choices {
             is not none)
       }
     }
+
+  claim every index, decision in result.decisions { identical(decision.habit, habits[index]) }
 
   start = Trail { chance: Ratio.of(1), latest: [0, 1] }
   var positions = List.filled(analysis.tree.positions.size, start)

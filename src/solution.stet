@@ -32,6 +32,17 @@ pub fn Solution.new(analysis: Analysis) -> Solution {
     }
   }
 
+  // Each habit is followed exactly, at every position that has it.
+  claim if succeeds {
+    result.plan.size == analysis.enclosures.size and every index, enclosure in analysis.enclosures {
+      every member in enclosure.members {
+        if analysis.tree.positions[member].has_habit() {
+          habits.follows_odds(result.plan[index], analysis.tree.positions[member])
+        }
+      }
+    }
+  }
+
   count = analysis.game.players.size
   if count != 2 {
     fail Mistake {

@@ -45,6 +45,8 @@ pub fn Position.total_odds(self) -> Int {
 
 // A player who has no habit at a position chooses freely there.
 pub fn Position.has_habit(self) -> Bool {
+  claim result == (@mover is not :chance and any branch in @branches { branch.odds is not none })
+
   @mover is :player(_) and @branches.any(branch => branch.odds is not none)
 }
 

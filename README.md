@@ -10,6 +10,8 @@ each ending.
   below the worst outcome of one alternative, which is named under the branch.
 - **`--solve`** finds a stable plan for two players, and says whom the game favors, how often to
   take each action, and what a mistake costs.
+- **Habits** fix how often a player takes each action, so you can see what that costs her, and how
+  the other should answer.
 
 ## Running it
 
@@ -56,7 +58,7 @@ that applies. There are more games in examples/.
 | `players NAME, …` | Comes before the turns and scores. |
 | `turn NAME: WHO` | A turn of a player, or of `chance`. It may end with an `if`. |
 | `ACTION, …: seen by WHO, …` | Indented under a turn, on as many lines as you like. An `if` before the colon says when these actions are available. |
-| `ACTION, …: seen by WHO, …: odds NUMBER, …` | The same, in a turn of `chance`, with odds for each action. |
+| `ACTION, …: seen by WHO, …: odds NUMBER, …` | The same, with odds for each action. In a player's turn, they give her a habit. |
 | `score NUMBER, …` | One score for each player, in order, with up to six decimals. Higher is better. It may end with an `if`. |
 
 - **Who sees an action** is a list of players, `everyone` or `nobody`. Players always see their own.
@@ -67,7 +69,12 @@ that applies. There are more games in examples/.
   something happened but not what, disguise it.
 - **Odds** are whole numbers from 1 to 1,000,000, as in `high, low: seen by Ann: odds 1, 3`. A line
   without them gives each action 1. An action's probability is its odds over the total of those that
-  are available at that position. In a turn with any odds, each branch shows its percentage.
+  are available at that position. In a turn of chance with any odds, each branch shows its
+  percentage.
+- **A habit** is odds in a player's turn, as in `call, fold: seen by Ann: odds 1, 2`. She has one at
+  any position where an available action has odds written, and its shares are worked out as chance's
+  probabilities are. At the turn's other positions she chooses freely. A habit's branches show their
+  percentages, and a free choice's don't. Enclosures, dimming and order stay as they are.
 - **Conditions** test earlier turns, as in `if card is queen or king and reply is not fold`. An `or`
   can also start a whole alternative, as in `if reply is call or opening is check`, and an `and`
   only joins tests within one alternative. `card is not queen or king` means neither. A turn that
@@ -78,9 +85,9 @@ that applies. There are more games in examples/.
 ## Solving a game
 
 `--solve` finds a plan for a game of two players, which gives each action's share of each enclosure.
-It's stable: neither player can expect more by playing differently while the other keeps to it. If
-several plans are stable it picks one, and always the same one. It prints a report in place of the
-picture. This is for the game above, with `odds 1, 3` on the card:
+It follows every habit, and it's stable: neither player can expect more by changing her free choices
+while the other keeps to it. If several plans are stable it picks one, and always the same one. It
+prints a report in place of the picture. This is for the game above, with `odds 1, 3` on the card:
 
     Ann expects -0.333
     Bob expects 0.333
@@ -96,8 +103,13 @@ picture. This is for the game above, with `odds 1, 3` on the card:
 
 - Enclosures are numbered as in the picture's key, and their actions are in written order.
 - An action's **worth** is what the chooser can expect, once the plan has led to this enclosure, if
-  she takes it and then plays her best against the other's plan. An enclosure that the plan never
-  leads to is marked `(not reached)`, and has no worths.
+  she takes it and then plays her best against the other's plan, keeping to her later habits. An
+  enclosure that the plan never leads to is marked `(not reached)`, and has no worths.
+- An enclosure with a habit is marked `(habit)`. A habit may give a dimmed action a share, but a free
+  choice never does.
+- A player can't act on what she doesn't see. So `--solve` refuses a game in which she has a habit at
+  one position, and other shares or a free choice at one that looks the same. It names the two
+  positions, and the game can still be drawn without `--solve`.
 - `Other plans may be stable too` follows the expected scores if the two scores don't add up to the
   same total in every ending. Another stable plan might then give different scores.
 - Each number is the exact value rounded by itself, with halves going away from zero. So the printed
@@ -119,7 +131,8 @@ Proved, for any game:
 - **The tree is the game.** Each position has one branch for each available action, which leads to
   the next turn or score whose condition holds. Each ending has that line's scores, and all that's
   in the tree can be reached from its root. A branch has its action's odds, or 1, and its
-  probability is that over its position's total.
+  probability is that over its position's total. A player has a habit exactly where an available
+  action has odds written.
 - **Reordering changes only the order** of each position's branches, and not their actions or where
   they lead.
 - **Two positions are grouped together exactly when** the same player chooses at both, with the same
@@ -130,22 +143,27 @@ Proved, for any game:
   at all that look the same, in every ending that their branches lead to. The alternative that's
   given is such a one, and every position keeps at least one action that isn't judged worse.
 - **A plan has one set of shares for each enclosure.** None is negative, they add up to exactly
-  100%, and a dimmed action gets none. Solving refuses a game exactly when it doesn't have two
-  players.
+  100%, and a free choice gives a dimmed action none.
+- **A plan follows every habit exactly.** At each position with a habit, an action's share is its
+  odds over that position's total.
+- **Solving refuses a game exactly when** it doesn't have two players, or an enclosure has a habit at
+  one position, and other shares or a free choice at another.
 - **No file is changed unless the game was accepted,** and the check that the picture or the report
   isn't going into the game's own file has passed. That check itself is only tested. With `-o`,
   there's no report until the picture has been saved.
 
 Checked on every call:
-- **The plan is stable.** Each player's best reply is worked out in exact fractions, and the command
-  panics if it scores more than the plan. Working that out is only tested, as below.
+- **The plan is stable.** Each player's best reply that keeps to her habits is worked out in exact
+  fractions, and the command panics if it scores more than the plan. Working that out is only tested,
+  as below.
 
 Only tested, mostly by comparing with a separate model on random games that use every kind of line,
 condition and witness:
 - **Reading the file,** including who sees each action, in what disguise, and with what odds.
 - **Solving.** A stable plan is found. On small games, the expected scores, best replies and worths
-  match those found by trying every way to play. The report has the right numbering, order and
-  digits.
+  match those found by trying every way to make the free choices. The report has the right
+  numbering, order, marks and digits. The examples' reports and solved pictures are the same as
+  before there were habits.
 - **The other refusals, and the warnings.** A game that can be played through is unfolded, and one
   with a missing score, or a missing or repeated action, is refused.
 - **Saving.** The game's file is left alone, whether the input and output are named or redirected,
@@ -157,8 +175,8 @@ condition and witness:
   headings, the key, the percentages and the expected scores are right, and no words overlap or
   leave the page. Where Chromium is installed, that's also checked in its fonts, for Latin, Greek,
   Cyrillic, Hebrew, Arabic and common symbols. Widths are estimates, so other scripts or much wider
-  fonts may still overlap. Odds change no enclosure, dimming or order, and the examples' pictures are
-  the same as before there were odds.
+  fonts may still overlap. Odds and habits change no enclosure, dimming or order, and the examples'
+  pictures are the same as before there were odds.
 - **How good the order is.** It comes from a search that stops after about a second, so it may not
   be the best. It never breaks up the enclosures more than the written order does, and it matches
   the best order's breaks on a thousand small games. From about 500 endings, it can stop well short.

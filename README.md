@@ -123,39 +123,43 @@ about five. But the time depends on the scores too, and has no limit. With rando
 
 ## What's proved, and what's tested
 
-The proofs start from the game as it has been read, and end at the reordered tree, the verdicts
-and the plan that are handed to the code that draws and reports. They cover the runs that finish,
-without a panic or running out of memory.
+The proofs are about what the command works out from a game: its tree, enclosures, dimming and plan.
+Reading the game's file, drawing the picture and writing the report are only tested. The proofs
+don't promise that a run will finish: it could still take too long, run out of memory, or stop with
+an internal error (a panic).
 
 Proved, for any game:
 - **The tree is the game.** Each position has one branch for each available action, which leads to
   the next turn or score whose condition holds. Each ending has that line's scores, and all that's
-  in the tree can be reached from its root. A branch has its action's odds, or 1, and its
-  probability is that over its position's total. A player has a habit exactly where an available
-  action has odds written.
+  in the tree can be reached from its start.
+- **Odds are kept as written.** A branch's probability is its action's odds, or 1, over its
+  position's total. A player has a habit exactly where an available action has odds written.
 - **Reordering changes only the order** of each position's branches, and not their actions or where
   they lead.
 - **Two positions are grouped together exactly when** the same player chooses at both, with the same
   history. That history has the player's own moves and those marked as seen by them, in order, and a
   disguised move appears only as its disguise.
-- **A game that can be unfolded is refused exactly when** two such positions offer different actions.
-- **An action is judged always worse exactly when** one alternative scores more at that position and
-  at all that look the same, in every ending that their branches lead to. The alternative that's
-  given is such a one, and every position keeps at least one action that isn't judged worse.
+- **A game with no other mistake is refused exactly when** two positions that look the same offer
+  different actions.
+- **An action is dimmed exactly when** its best outcome is below one alternative's worst, at each
+  position of its enclosure. The alternative that's named is such a one, and every position keeps at
+  least one action that isn't dimmed.
 - **A plan has one set of shares for each enclosure.** None is negative, they add up to exactly
-  100%, and a free choice gives a dimmed action none.
+  100%, and a free choice gives a dimmed action none. That a free choice's shares all go to actions
+  that its enclosure offers is only tested.
 - **A plan follows every habit exactly.** At each position with a habit, an action's share is its
   odds over that position's total.
-- **Solving refuses a game exactly when** it doesn't have two players, or an enclosure has a habit at
-  one position, and other shares or a free choice at another.
-- **No file is changed unless the game was accepted,** and the check that the picture or the report
-  isn't going into the game's own file has passed. That check itself is only tested. With `-o`,
-  there's no report until the picture has been saved.
+- **`--solve` refuses a game that can be drawn exactly when** it doesn't have two players, or an
+  enclosure has a habit at one position, and other shares or a free choice at another.
+- **No picture or report is written for a game that's refused,** or before a check that it isn't
+  going into the game's own file. With `-o`, there's no report until the picture has been written.
+  That the check is right, and that the picture goes to the file you named, are only tested.
 
 Checked on every call:
-- **The plan is stable.** Each player's best reply that keeps to her habits is worked out in exact
-  fractions, and the command panics if it scores more than the plan. Working that out is only tested,
-  as below.
+- **The plan is stable.** The command works out, in exact fractions, the most that each player could
+  expect by changing her free choices, and panics if that's more than the plan gives her. Working
+  that out is only tested. The check and the solver use the same lists of each player's choices and
+  each ending's probability, so the check wouldn't catch a mistake in those.
 
 Only tested, mostly by comparing with a separate model on random games that use every kind of line,
 condition and witness:

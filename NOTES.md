@@ -1,9 +1,7 @@
 # Notes
 
 ## Open questions about the spec
-- What should a habit mean if it depends on something that its player can't see, as when Bob's odds
-  depend on Ann's hidden card? No plan can follow it and keep rule 9. For now the picture shows it as
-  written, and `--solve` refuses it (rule 12). Should the picture be refused too?
+None.
 
 ## Rules that must always hold
 1. Two positions share an enclosure exactly when the same player chooses at both, having seen the
@@ -27,6 +25,7 @@
     habit at just the positions where an available action has odds written.
 12. No plan lets a player act on what she can't see. If she has a habit at one position, and other
     shares or a free choice at one that looks the same, `--solve` tells me, and writes nothing.
+    Without `--solve`, the game is drawn as written.
 
 ## Other rules
 - A position that looks like no other is an enclosure by itself. It has a number, and its actions

@@ -109,6 +109,14 @@ test "files that can't be read or written have their own exit codes" with scenar
   })
 }
 
+test "a game that's piped in isn't replaced by its picture" with scenarios {
+  with_tool(() => {
+    result = run_command("--solve -o bluff.game", input: bluff.utf8_lossy())
+    expect read_file("bluff.game") == bluff.utf8_lossy()
+    expect result == refusal(2, `"bluff.game" isn't a picture, so -o won't replace it`)
+  })
+}
+
 test "a game that can't be examined isn't taken for some other file" with scenarios {
   with_tool(() => {
     FileInfo.stat.answer_next(:failed(:other))

@@ -1,5 +1,5 @@
 // These tests run the real main on a simulated machine.
-import server/scenarios { CommandResult, read_file, run_command, write_file }
+import server/scenarios { CommandResult, read_file, read_file_bytes, run_command, write_file }
 import ./drawing { read_svg }
 
 const bluff: [u8] = embed "../examples/bluff.game"
@@ -114,6 +114,32 @@ test "a game that's piped in isn't replaced by its picture" with scenarios {
     result = run_command("--solve -o bluff.game", input: bluff.utf8_lossy())
     expect read_file("bluff.game") == bluff.utf8_lossy()
     expect result == refusal(2, `"bluff.game" isn't a picture, so -o won't replace it`)
+  })
+}
+
+test "-o replaces a file just if it's empty or begins with <svg" (rest: List<u8>) with scenarios {
+  contents = concat([each("", "<sv", "<svg", "<SVG", " <svg", "<?xml?><svg"), rest])
+  command = each("bluff.game", "bluff.game --solve")
+  with_tool(() => {
+    fresh = run_command("{command} -o new.svg")
+    write_file("out.svg", contents)
+    result = run_command("{command} -o out.svg")
+    if contents.is_empty() or contents.starts_with("<svg") {
+      expect result == fresh and read_file("out.svg") == read_file("new.svg")
+    } else {
+      expect result == refusal(2, `"out.svg" isn't a picture, so -o won't replace it`)
+      expect read_file_bytes("out.svg") == contents
+    }
+  })
+}
+
+test "whatever fails, another game's file is left as it was" with scenarios {
+  with_tool(() => {
+    simulate(() => {
+      expect run_command("bluff.game --solve -o kuhn.game").stdout == ""
+    })
+
+    expect read_file("kuhn.game") == kuhn.utf8_lossy()
   })
 }
 

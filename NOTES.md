@@ -26,6 +26,7 @@ None.
 12. No plan lets a player act on what she can't see. If she has a habit at one position, and other
     shares or a free choice at one that looks the same, `--solve` tells me, and writes nothing.
     Without `--solve`, the game is drawn as written.
+13. `-o` never replaces a file that holds anything but a picture.
 
 ## Other rules
 - A position that looks like no other is an enclosure by itself. It has a number, and its actions
@@ -55,7 +56,9 @@ None.
 - A refused game leaves an existing picture alone.
 - Neither the picture nor the report ever goes into the game's own file, whether each is named or
   redirected. If either would, or a disk error makes that impossible to check, nothing is written.
-  The command can't protect a game that comes through a pipe, or one that the shell has already
-  emptied, as `> GAME` does.
+  The command can't protect a game that the shell has already emptied, as `> GAME` does, or a piped
+  game from a redirect, as in `cat GAME | … >> GAME`.
+- `-o` looks at what its file holds just before saving, so a mistake in the game is reported first. A
+  file that isn't empty and can't be read is left alone, with exit code 3.
 - The picture is saved before the report is printed, and stays if the report is then lost. So
   `--solve -o FILE > FILE` leaves just the picture, and `--solve -o /dev/stdout` prints both.

@@ -20,9 +20,12 @@ each ending.
     tmp/main < examples/tipoff.game > tipoff.svg
     tmp/main examples/bluff.game --solve -o bluff.svg
 
-It exits with 1 for a mistake in the game, 2 for a wrong option or a file that can't be read, and 3
+It exits with 1 for a mistake in the game, 2 for a wrong option or a game that can't be read, and 3
 if the picture or the report can't be written. A closed pipe, as after `| head`, ends it quietly
 with 141.
+
+`-o` replaces an ordinary file only if it's empty or begins with `<svg`. Otherwise it exits with 2,
+and writes nothing, not even a report. It can also name a device or a pipe.
 
 It sets no limit on size, but each turn multiplies the tree: 65,536 endings take about 3 seconds and
 200 MB, and each doubling takes about twice that. The cost grows with the square of a turn's actions
@@ -152,8 +155,9 @@ Proved, for any game:
 - **`--solve` refuses a game that can be drawn exactly when** it doesn't have two players, or an
   enclosure has a habit at one position, and other shares or a free choice at another.
 - **No picture or report is written for a game that's refused,** or before a check that it isn't
-  going into the game's own file. With `-o`, there's no report until the picture has been written.
-  That the check is right, and that the picture goes to the file you named, are only tested.
+  going into the game's own file, and another that it replaces nothing but a picture. With `-o`,
+  there's no report until the picture has been written. That the checks are right, and that the
+  picture goes to the file you named, are only tested.
 
 Checked on every call:
 - **The plan is stable.** The command works out, in exact fractions, the most that each player could
@@ -170,9 +174,9 @@ condition and witness:
   before there were habits.
 - **The other refusals, and the warnings.** A game that can be played through is unfolded, and one
   with a missing score, or a missing or repeated action, is refused.
-- **Saving.** The game's file is left alone, whether the input and output are named or redirected,
-  unless it comes through a pipe or the shell empties it first. After a kill, a power cut or a disk
-  error, a picture that's saved by `-o` is the old one or the whole new one.
+- **Saving.** `-o` leaves alone any file that isn't empty or a picture. The game's file is safe from
+  a redirect too, unless the game comes through a pipe or the shell empties it first. After a kill, a
+  power cut or a disk error, a picture that's saved by `-o` is the old one or the whole new one.
 - **Drawing.** The tests read the SVG back by following its lines. Each play is drawn once, with its
   own scores under the right players. The right branches are pale, with a note that names the first
   better action. Each outline is dashed, surrounds its own positions and touches no other. The

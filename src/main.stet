@@ -1,5 +1,6 @@
 // game-tree [GAME] [--solve] [-o SVG]
 import cli
+import file_details
 import io
 import system
 import ./analysis { Analysis }
@@ -28,6 +29,10 @@ table Problem     | exit_code: u8 {
 
 data Failure { problem: Problem, message: Text }
 
+const output_streams: List<Text> = [
+  "/dev/stdout", "/dev/fd/1", "/proc/self/fd/1", "/dev/stderr", "/dev/fd/2", "/proc/self/fd/2",
+]
+
 // Nothing is saved or printed for a game that's refused, or once a check finds that it would be
 // lost.
 claim before io.save_or_print(_, _) { Analysis.new returned _ }
@@ -36,6 +41,9 @@ claim before io.save_or_print(out, _) { would_overwrite_game(out, _, _) returned
 claim before io.save_or_print(_, _) {
   every would_overwrite_game(_, _, _) returned would { not would }
 }
+
+// Each save comes after a check that its file holds nothing but a picture.
+claim before io.save_or_print(out, _) { last would_lose_file(out) returned false }
 
 claim never uses files except [files.read, io.save_or_print]
 
@@ -84,7 +92,34 @@ fn refused(mistake: Mistake) -> Failure {
 
 // Prints the text if `out` is none.
 fn write(what: Str, out: Path?, text: Str) {
+  // This check comes last, since a file can change while a game is being solved.
+  would_lose = would_lose_file(out) catch e { fail cant_write(what, e) }
+  if would_lose {
+    name = out?.display() else panic("printing loses no file")
+    fail Failure {
+      problem: :bad_input,
+      message: "\"{name}\" isn't a picture, so -o won't replace it",
+    }
+  }
+
   io.save_or_print(out, add => add(text)) catch e { fail cant_write(what, e) }
+}
+
+// Whether saving would replace an ordinary file that holds something other than a picture.
+fn would_lose_file(out: Path?) -> Bool {
+  path = out else return false
+  found = io.stat(path) else return false
+  if found.kind is not :file or found.size == 0 or is_output_stream(path) { return false }
+  file = io.open(path)
+  start = file.read_exact(0, "<svg".size) else return true
+  not start.starts_with("<svg")
+}
+
+// These are printed to and never replaced, though they look like a file after `>> log`.
+fn is_output_stream(path: Path) -> Bool {
+  if output_streams.has(path.display()) { return true }
+  target = file_details.link_target(path) catch io.Error { reason: :invalid, .. } { return false }
+  output_streams.has(target.utf8_lossy())
 }
 
 fn cant_write(what: Str, reason: io.Error) -> Failure {
@@ -109,7 +144,9 @@ fn protect_game(what: Str, out: Path?, options: Options, redirected: io.File?) {
   }
 
   if would_overwrite {
-    fail Failure { problem: :bad_input, message: "the {what} would overwrite the game" }
+    var message = "the {what} would overwrite the game"
+    if out is not none { message.add(", whose file isn't a picture") }
+    fail Failure { problem: :bad_input, message }
   }
 }
 

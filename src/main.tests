@@ -4,6 +4,7 @@ import ./drawing { read_svg }
 
 const bluff: [u8] = embed "../examples/bluff.game"
 const kuhn: [u8] = embed "../examples/kuhn.game"
+const old_picture = "<svg/>"
 
 fn with_tool(scene: fn()) {
   scenarios.run(main, autostart: false, () => {
@@ -52,16 +53,16 @@ test "the command reorders Kuhn poker, so that its enclosures break just twice" 
 
 test "a mistake in the game leaves the last picture alone" with scenarios {
   with_tool(() => {
-    write_file("out.svg", "old")
+    write_file("out.svg", old_picture)
     expect run_command("-o out.svg", input: "players Ann\nturn bid: Bob")
       == refusal(1, `line 2: there's no player called "Bob"`)
-    expect read_file("out.svg") == "old"
+    expect read_file("out.svg") == old_picture
   })
 }
 
 test "look-alikes with different actions are reported, and nothing is drawn" with scenarios {
   with_tool(() => {
-    write_file("out.svg", "old")
+    write_file("out.svg", old_picture)
     uneven = """
       players Ann
       turn card: chance
@@ -76,7 +77,7 @@ test "look-alikes with different actions are reported, and nothing is drawn" wit
       "line 4: Ann can't tell two positions apart, but they offer different actions: "
         + "(pass) when card is low, and (pass, raise) when card is high",
     )
-    expect read_file("out.svg") == "old"
+    expect read_file("out.svg") == old_picture
   })
 }
 
@@ -104,7 +105,8 @@ test "files that can't be read or written have their own exit codes" with scenar
     expect run_command("binary") == refusal(2, "the game isn't UTF-8 text")
     expect run_command("bluff.game --wrong").exit_code == 2
     expect run_command("bluff.game -o missing/out.svg").exit_code == 3
-    expect run_command("bluff.game -o ./bluff.game").exit_code == 2
+    expect run_command("bluff.game -o ./bluff.game")
+      == refusal(2, "the picture would overwrite the game, whose file isn't a picture")
     expect read_file("bluff.game") == bluff.utf8_lossy()
   })
 }
@@ -162,7 +164,7 @@ test "whatever fails, the game is left as it was" with scenarios {
 
 test "whatever fails, the picture is the old one or the whole new one" with scenarios {
   with_tool(() => {
-    write_file("out.svg", "old")
+    write_file("out.svg", old_picture)
     scenarios.check_all_or_nothing("bluff.game -o out.svg")
   })
 }
@@ -229,7 +231,7 @@ test "wrong odds are a mistake at their line" with scenarios {
 test "--solve refuses three players, and leaves the last picture alone" with scenarios {
   habit = each("", ": odds 2, 1")
   with_tool(() => {
-    write_file("out.svg", "old")
+    write_file("out.svg", old_picture)
     three = """
       players Ann, Bob, Cy
       turn move: Ann
@@ -239,13 +241,13 @@ test "--solve refuses three players, and leaves the last picture alone" with sce
       """
     expect run_command(each("--solve", "--solve -o out.svg"), input: three)
       == refusal(1, "only a game of two players can be solved, and this one has 3")
-    expect read_file("out.svg") == "old"
+    expect read_file("out.svg") == old_picture
   })
 }
 
 test "a habit that depends on a hidden card is drawn, but --solve refuses it" with scenarios {
   with_tool(() => {
-    write_file("out.svg", "old")
+    write_file("out.svg", old_picture)
     peeking = rare_bluff.replace(
       "call, fold: seen by Ann",
       "call, fold if card is high: seen by Ann\n  call, fold if card is low: seen by Ann: odds 3, 1",
@@ -256,7 +258,7 @@ test "a habit that depends on a hidden card is drawn, but --solve refuses it" wi
         + "a free choice when card is high and opening is bet, "
         + "and the habit (call: 3, fold: 1) when card is low and opening is bet",
     )
-    expect read_file("out.svg") == "old"
+    expect read_file("out.svg") == old_picture
 
     drawn = read_svg(run_command("", input: peeking).stdout)
     expect drawn.branches[["low", "bet", "call"]].percentage?.text == "75.0%"

@@ -94,11 +94,35 @@ done
 cmp mine.game original.game
 
 # It does replace an old picture, from a redirect or a pipe.
-echo old | tee redirected.svg > piped.svg
+echo '<svg/>' | tee redirected.svg > piped.svg
 "$PROGRAM" -o redirected.svg < mine.game
 cat mine.game | "$PROGRAM" -o piped.svg
 cmp redirected.svg bluff.svg
 cmp piped.svg bluff.svg
+
+# But it replaces no other file, by any name, and then there's no report.
+for out in mine.game link.svg hard.svg; do
+  code=0
+  cat mine.game | "$PROGRAM" --solve -o "$out" > printed 2> message || code=$?
+  [ "$code" = 2 ] && grep -q "isn't a picture" message || { echo "allowed: -o $out"; exit 1; }
+  [ ! -s printed ] || { echo "printed a report: -o $out"; exit 1; }
+  cmp mine.game original.game
+done
+
+# Devices and pipes take the picture, even a stream that's being added to a file.
+"$PROGRAM" mine.game -o /dev/null
+mkfifo pipe
+timeout 60 cat pipe > from_pipe.svg &
+"$PROGRAM" mine.game -o pipe
+wait
+cmp from_pipe.svg bluff.svg
+
+ln -s /dev/stdout stream
+for way_out in '/dev/stdout >>' '/dev/fd/1 >>' 'stream >>' '/dev/stderr 2>>'; do
+  echo 'A log' > log
+  eval "named -o $way_out log"
+  { echo 'A log'; cat bluff.svg; } | cmp - log
+done
 
 # One device can be both the input and the output, as a terminal is. This game is just empty.
 "$PROGRAM" < /dev/null 2> message > /dev/null || true

@@ -126,3 +126,12 @@ test "odds have to be one whole number in range for each action, whoever moves" 
   expect refusal(line + "odds 1, {word}")
     == "3: odds are whole numbers from 1 to 1,000,000, and \"{word}\" isn't one"
 }
+
+test "a disguise can't swallow odds that have no colon" {
+  expect refusal(start + "  call: seen by Bob as a move odds 3")
+    == `5: a colon is missing before "odds", or else "a move odds 3" needs quotes`
+}
+
+test "a title takes no colon" {
+  expect refusal("title: Hi\n" + start) == `1: the colon after "title" is unwanted`
+}

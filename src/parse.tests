@@ -1,3 +1,6 @@
+import random
+import ./model
+
 const start = """
   players Ann, Bob, Cy
   turn card: chance
@@ -134,4 +137,45 @@ test "a disguise can't swallow odds that have no colon" {
 
 test "a title takes no colon" {
   expect refusal("title: Hi\n" + start) == `1: the colon after "title" is unwanted`
+}
+
+// Every kind of line, with few scores, since those are all alike.
+fn random_lines(seed: Int) -> List<Text> {
+  source = model.sample(seed, max_turns: 3).with_odds(seed).with_habits(seed).source()
+  source.lines().map(line => copy line)
+}
+
+fn refusal_with(lines: [Text], index: Size, slip: Text) -> Text {
+  refusal((lines[..index] + [slip] + lines[index + 1..]).join("\n"))
+}
+
+test "leaving out any colon is a mistake at its line, which asks for a colon" (seed: Int) {
+  lines = random_lines(seed)
+  for index, line in lines {
+    for at, byte in line.bytes {
+      if byte != ':' { continue }
+      message = refusal_with(lines, index, line[..at] + line[at + 1..])
+      expect message.starts_with("{index + 1}: a colon is missing")
+        or message.starts_with("{index + 1}: expected \":")
+    }
+  }
+}
+
+test "an extra colon after any word is a mistake at its line" (seed: Int) {
+  var rng = random.new(seed)
+  lines = random_lines(seed)
+  for index, line in lines {
+    if line.has('"') { continue }  // A colon in quotes is part of a name.
+    var words: List<Text> = line.split(' ').map(word => copy word)
+    words[rng.below(words.size)].add(":")
+    expect refusal_with(lines, index, words.join(" ")).starts_with("{index + 1}: ")
+  }
+}
+
+test "a colon after title is named, on any line and whatever follows it" (seed: Int, rest: Text) {
+  var rng = random.new(seed)
+  lines = random_lines(seed)
+  index = rng.below(lines.size)
+  expect refusal_with(lines, index, "title:{each("", " ", " \"")}{rest}")
+    == "{index + 1}: the colon after \"title\" is unwanted"
 }

@@ -34,7 +34,9 @@ None.
 - Players' colors repeat after seven. Each column's heading still says whose turn it is.
 - Chance has no enclosures or dimmed actions. Best and worst outcomes range over all that chance and
   every player, including the chooser, could do next, however unlikely it is.
-- Odds are written in digits alone, so `+2`, `2.0` and `1e3` are mistakes.
+- Odds are written in digits alone, so `+2`, `2.0` and `1e3` are mistakes. But any such number after
+  `odds` at the end of an unquoted disguise counts as a missing colon.
+- `title : Hi`, with a space, gives the title ": Hi". Only a colon right after `title` is a mistake.
 - A turn of chance with odds on any line shows percentages at all its positions, even those where
   that line isn't available.
 - Look-alike positions have the same habit if their shares are equal, as with `odds 1, 2` and

@@ -83,7 +83,9 @@ that applies. There are more games in examples/.
   only joins tests within one alternative. `card is not queen or king` means neither. A turn that
   was skipped `is not` any action.
 - **Names** can have several words. Put one in double quotes if it has `,`, `:` or `#` in it, or one
-  of the words `if`, `is`, `not`, `and`, `or` and `as`. Outside a title, `#` starts a comment.
+  of the words `if`, `is`, `not`, `and`, `or` and `as`. A disguise also needs them if it ends with
+  `odds` and a number, which would otherwise be refused as a missing colon. Outside a title, `#`
+  starts a comment.
 
 ## Solving a game
 

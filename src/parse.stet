@@ -7,6 +7,8 @@ import ./words { Line, as_written }
 
 const reserved_names: List<Text> = ["chance", "everyone", "nobody"]
 
+const missing_colon = `a colon is missing before "odds"`
+
 pub fn game(source: Str) -> Game {
   var game = Game { title: none, players: [], steps: [] }
 
@@ -36,6 +38,10 @@ fn read_line(edit game: Game, number: Int, text: Str) {
 
     game.title = unicode.words(rest).join(" ")
     return
+  }
+
+  if first_word.starts_with("title:") {
+    fail Mistake { line: number, message: `the colon after "title" is unwanted` }
   }
 
   var line = Line.new(number, text)
@@ -117,8 +123,12 @@ fn read_witnesses(edit line: Line, game: Game, mover: Mover) -> Map<Int, Text?> 
   var listed = Map<Text, Text?>()
   loop {
     who = line.name(`a player, "everyone" or "nobody"`)
+    if ends_like_odds(who) and not game.players.has(who) {
+      fail line.mistake("{missing_colon}, or else there's no player called \"{who}\"")
+    }
+
     if listed.has(who) { fail line.mistake("\"{who}\" is listed twice") }
-    disguise: Text? = if line.skip("as") { line.name("what the action looks like") } else { none }
+    disguise: Text? = if line.skip("as") { read_disguise(edit line) } else { none }
     listed.put(who, disguise)
     if not line.skip(",") { break }
   }
@@ -147,10 +157,28 @@ fn read_witnesses(edit line: Line, game: Game, mover: Mover) -> Map<Int, Text?> 
   witnesses
 }
 
+fn read_disguise(edit line: Line) -> Text {
+  is_quoted = line.is_at_quote()
+  disguise = line.name("what the action looks like")
+  if ends_like_odds(disguise) and not is_quoted {
+    fail line.mistake("{missing_colon}, or else \"{disguise}\" needs quotes")
+  }
+
+  disguise
+}
+
+// Any number counts, even one that's wrong as odds. A word such as "infinity" doesn't.
+fn ends_like_odds(name: Str) -> Bool {
+  (start, some(last)) = name.cut_last(' ') else return false
+  is_number = last.to_float() is not none and last.bytes.any(byte => byte.is_digit())
+  is_number and (start == "odds" or start.ends_with(" odds"))
+}
+
 // : odds 1, 3
 //
 // Returns each action's odds, which are none if the line doesn't give any.
 fn read_odds(edit line: Line, action_count: Size) -> List<Odds?> {
+  if line.is_at("odds") { fail line.mistake(missing_colon) }
   if not line.skip(":") { return List.filled(action_count, none) }
   line.demand("odds")
 
@@ -227,7 +255,13 @@ fn check_names(line: Line, test: Test, above: [Step]) {
     else fail line.mistake("there's no earlier turn called \"{test.turn}\"")
   for action in test.actions {
     if not turn.offers.any(offer => offer.move.action == action) {
-      fail line.mistake("the turn \"{turn.name}\" has no action called \"{action}\"")
+      hint = if action.contains(" seen by ") {
+        `a colon is missing before "seen", or else `
+      } else {
+        ""
+      }
+
+      fail line.mistake("{hint}the turn \"{turn.name}\" has no action called \"{action}\"")
     }
   }
 }

@@ -112,7 +112,7 @@ test "so may a line of a player's" {
 }
 
 test "odds is still an ordinary name" {
-  expect odds_of("  odds, long odds: seen by Ann as odds 2") == [none, none]
+  expect odds_of(`  odds, long odds: seen by Ann as "odds 2"`) == [none, none]
   expect odds_of("  odds: seen by Ann as odds: odds 2") == [2]
 }
 
@@ -131,8 +131,16 @@ test "odds have to be one whole number in range for each action, whoever moves" 
 }
 
 test "a disguise can't swallow odds that have no colon" {
-  expect refusal(start + "  call: seen by Bob as a move odds 3")
-    == `5: a colon is missing before "odds", or else "a move odds 3" needs quotes`
+  number = each("3", "0", "-1", "+2", "1.5", ".5", "1e3", "99999999999999999999")
+  disguise = "{each("a move odds", "odds")} {number}"
+  expect refusal(start + "  call: seen by Bob as {disguise}{each("", ", 2", ", Cy", ": odds 2")}")
+    == "5: a colon is missing before \"odds\", or else \"{disguise}\" needs quotes"
+}
+
+test "other names may still have odds in them" {
+  disguise = each(`"a move odds 3"`, "long odds", "odds 3 to 1", "gods 3", "at-odds 3", "odds nan")
+  expect first_bid("  up: seen by Bob as {disguise}").move.seen_as[1] == disguise.replace(`"`, "")
+  expect refusal("players odds 3\nturn a: chance\n  odds 2: seen by odds 3") == "accepted"
 }
 
 test "a title takes no colon" {

@@ -43,6 +43,8 @@ pub fn Line.is_done(self) -> Bool { @tokens.is_empty() }
 // Whether the next token is this keyword or punctuation mark.
 pub fn Line.is_at(self, word: Str) -> Bool { @tokens.first() is some(:bare(next)) and next == word }
 
+pub fn Line.is_at_quote(self) -> Bool { @tokens.first() is some(:quoted(_)) }
+
 // Steps over `word` if it's next, and says whether it was.
 pub fn Line.skip(edit self, word: Str) -> Bool {
   if not @is_at(word) { return false }

@@ -412,3 +412,84 @@ test "the free choices around a habit can still be mixed" {
 
     """
 }
+
+test "Bob doesn't refuse an invitation that's worth 10 to him" {
+  source = """
+    players Ann, Bob
+    turn ask: Ann
+      stay, invite: seen by Bob
+    score 1, 1 if ask is stay
+    turn reply: Bob
+      refuse, accept: seen by Ann
+    score 0, 0 if reply is refuse
+    turn last: Ann
+      spoil, share: seen by Bob
+    score -1, -1 if last is spoil
+    score 10, 10
+
+    """
+  expect report_on(source) == """
+    Ann expects 10.000
+    Bob expects 10.000
+    Other plans may be stable too
+    1. Ann has seen nothing
+      stay: 0.0%, worth 1.000
+      invite: 100.0%, worth 10.000
+    2. Bob has seen invite (Ann)
+      refuse: 0.0%, worth 0.000
+      accept: 100.0%, worth 10.000
+    3. Ann has seen invite (Ann), then accept (Bob)
+      spoil: 0.0%, worth -1.000
+      share: 100.0%, worth 10.000
+
+    """
+}
+
+test "with nothing hidden, choices that aren't reached are the best, or the first of equals" {
+  source = """
+    players Ann, Bob
+    turn plan: Ann
+      raid, rest: seen by Bob
+    score 2, 0 if plan is rest
+    turn answer: Bob
+      fight, pay, flee: seen by Ann
+    score 1, -1 if answer is pay
+    score 5, -1 if answer is flee
+    turn weather: chance
+      sun, rain: seen by everyone: odds 1, 3
+    turn attack: Ann
+      wait, charge if weather is sun: seen by Bob
+      wait, charge if weather is rain: seen by Bob: odds 1, 2
+    score 0, 0 if attack is wait
+    turn last: Bob
+      burn, hold: seen by Ann
+    score -1, -8 if last is burn
+    score 4, -4
+
+    """
+  expect report_on(source) == """
+    Ann expects 2.000
+    Bob expects 0.000
+    Other plans may be stable too
+    1. Ann has seen nothing
+      raid: 0.0%, worth 1.000
+      rest: 100.0%, worth 2.000
+    2. Bob has seen raid (Ann) (not reached)
+      fight: 0.0%
+      pay: 100.0%
+      flee: 0.0%
+    3. Ann has seen raid (Ann), then fight (Bob), then sun (chance) (not reached)
+      wait: 0.0%
+      charge: 100.0%
+    4. Ann has seen raid (Ann), then fight (Bob), then rain (chance) (habit) (not reached)
+      wait: 33.3%
+      charge: 66.7%
+    5. Bob has seen raid (Ann), then fight (Bob), then sun (chance), then charge (Ann) (not reached)
+      burn: 0.0%
+      hold: 100.0%
+    6. Bob has seen raid (Ann), then fight (Bob), then rain (chance), then charge (Ann) (not reached)
+      burn: 0.0%
+      hold: 100.0%
+
+    """
+}

@@ -235,6 +235,24 @@ pub fn Sample.with_solvable_habits(self, seed: Int) -> Sample {
   sample
 }
 
+// The same game, with every action seen by everyone.
+pub fn Sample.in_the_open(self) -> Sample {
+  var steps = @steps
+  for edit step in steps {
+    if edit step.kind is :turn(turn) {
+      for edit offer in turn.offers {
+        offer.looks = List.filled(@player_count, Look.plain)
+        offer.witnesses = "everyone"
+      }
+    }
+  }
+
+  var sample = Sample { player_count: @player_count, steps }
+  sample.play_all()
+  sample.index_positions()
+  sample
+}
+
 fn Sample.random_turn(
   self,
   edit rng: random.Rng,

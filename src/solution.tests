@@ -86,6 +86,49 @@ test "larger games get stable plans, which follow their habits" (seed: Int) {
   _ = checked_shares(model.duel(seed).with_solvable_habits(seed))
 }
 
+// Returns what each player can expect from this position on. Expects each free choice from here on
+// to go wholly to the first of the actions that are best for its chooser.
+fn checked_prospects(sample: Sample, shares: Shares, path: [Text]) -> List<Ratio> {
+  if sample.plays.first_where(play => play.actions == path) is some(play) {
+    return play.scores.map(score => Ratio.of(score))
+  }
+
+  actions = sample.actions_at(path).keys()
+  after = actions.map(action => checked_prospects(sample, shares, path + [action]))
+  if sample.chooser(path) is some(player) and not sample.has_habit_at(path) {
+    own = after.map(scores => scores[player])
+    best = own.find_where(score => own.all(other => other.max(score) == score))
+      else panic("some action is best")
+    known = sample.knowledge(path) else panic("a player chooses here")
+    expect shares[(known, actions[best])] == Ratio.of(1)
+    return after[best]
+  }
+
+  var average = List.filled(2, Ratio.of(0))
+  for at, action in actions {
+    (odds, total) = sample.odds_of(path + [action])
+    for player, edit sum in average { sum = sum.add(after[at][player].mul(Ratio.of(odds, total))) }
+  }
+
+  average
+}
+
+test "with nothing hidden, the plan is the best play from every position" (seed: Int) {
+  open = model.duel(seed, max_turns: 5).in_the_open()
+  for sample in [open, open.with_solvable_habits(seed)] {
+    _ = checked_prospects(sample, checked_shares(sample), [])
+  }
+}
+
+test "so it is with hidden moves, if no two positions look alike" {
+  set_time_limit(120s)
+  samples = List
+    .filled_by(300, seed => model.duel(seed, max_turns: 3))
+    .filter(sample => sample.look_alikes.all((_, group) => group.size == 1))
+  for sample in samples { _ = checked_prospects(sample, checked_shares(sample), []) }
+  expect samples.count(sample => sample.look_alikes.size > 1) >= 15
+}
+
 test "Kuhn poker is worth its known eighteenth" {
   expect solve(kuhn.utf8_lossy()).appraisal.expected == [Ratio.of(-1, 18), Ratio.of(1, 18)]
 }

@@ -18,15 +18,16 @@ None.
    their own free choices.
 9. A plan's shares are the same throughout an enclosure, and add up to 100% before rounding. A free
    choice gives a dimmed action none, even where play never goes. A habit may give it some.
-10. A game with no odds that isn't being solved gives exactly the picture that it did before there
-    were odds and plans. A game with no odds in a player's turn gives exactly the picture and the
-    report that it did before there were habits.
+10. A game that's accepted gives exactly the unsolved picture that it always has. Where several
+    plans are stable, a new version may pick another, but each version always picks the same one.
 11. A plan follows every habit exactly, before rounding, even where play never goes. A player has a
     habit at just the positions where an available action has odds written.
 12. No plan lets a player act on what she can't see. If she has a habit at one position, and other
     shares or a free choice at one that looks the same, `--solve` tells me, and writes nothing.
     Without `--solve`, the game is drawn as written.
 13. `-o` never replaces a file that holds anything but a picture.
+14. Where no two positions share an enclosure, a plan is the best play from every position, reached
+    or not. Each free choice goes wholly to its chooser's best action, or the first written of equals.
 
 ## Other rules
 - A position that looks like no other is an enclosure by itself. It has a number, and its actions
@@ -49,8 +50,8 @@ None.
   between their positions, and then for the written order. A game always gives the same picture.
 - The search for an order has a fixed budget, which suits a short exchange. A larger game may keep
   breaks that could be avoided, but its outlines are still right.
-- Where a player's own earlier choices keep her from a free choice, the plan gives all of it to the
-  first action that isn't dimmed. Shares that aren't reached needn't be good play.
+- Unless rule 14 applies, where a player's own earlier choices keep her from a free choice, the plan
+  gives all of it to the first action that isn't dimmed.
 - An expected score in the picture has its sign written as the scores above it do.
 - The report shows a control character or a direction mark in a name as U+FFFD.
 - A game is refused if a play has no score, a turn offers no action or the same one twice, or it

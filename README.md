@@ -110,6 +110,11 @@ prints a report in place of the picture. This is for the game above, with `odds 
 - An action's **worth** is what the chooser can expect, once the plan has led to this enclosure, if
   she takes it and then plays her best against the other's plan, keeping to her later habits. An
   enclosure that the plan never leads to is marked `(not reached)`, and has no worths.
+- Where no two positions share an enclosure, the plan is the best play from every position. Each free
+  choice, reached or not, gives 100% to the action that's best for the chooser, given the plan from
+  there on. Of equals, it takes the first written.
+- **In other games, a choice that isn't reached may be poor, and can sway the expected scores.** Ann
+  may stay away from an offer just because the plan has Bob answer it in a way that hurts them both.
 - An enclosure with a habit is marked `(habit)`. A habit may give a dimmed action a share, but a free
   choice never does.
 - A player can't act on what she doesn't see. So `--solve` refuses a game in which she has a habit at

@@ -1,4 +1,5 @@
-// Finds a stable plan, by posing it as a problem for Lemke's method.
+// Finds a stable plan. Unless it can work back from the endings, it poses a problem for Lemke's
+// method.
 //
 // Each choice has a weight, which is the product of its share and those of its player's choices
 // before it, and a regret, which is how far its gain falls short of its enclosure's best. A plan is
@@ -15,8 +16,9 @@
 // A habit has no unknowns. Its shares go into the stakes, as chance's do, and not into the weights.
 import big { Integer }
 import ./analysis { Analysis }
+import ./backward
 import ./choices { Choice, Choices, Decision, Trail }
-import ./lemke { Pair, Row }
+import ./lemke { Row }
 import ./linear { Sum }
 import ./ratio { Ratio, to_whole_numbers }
 import ./split { Split }
@@ -33,8 +35,36 @@ pub fn find(analysis: Analysis, choices: Choices) -> List<Split> {
     }
   }
 
+  // Each free choice has an amount, and its share is in proportion to that.
+  amounts = if backward.can_solve(analysis) {
+    best_play(analysis, choices)
+  } else {
+    stable_weights(analysis, choices)
+  }
+
+  choices.decisions.map(decision => decision.habit else split_of(decision.undimmed(), amounts))
+}
+
+fn best_play(analysis: Analysis, choices: Choices) -> List<Ratio> {
+  var amounts = List.filled(choices.count, Ratio.of(0))
+  for position, action in backward.best_actions(analysis.tree) {
+    for choice in choices.decisions[analysis.enclosure_of[position]].choices {
+      if choice.action == action { amounts[choice.number] = Ratio.of(1) }
+    }
+  }
+
+  amounts
+}
+
+fn stable_weights(analysis: Analysis, choices: Choices) -> List<Ratio> {
   pairs = lemke.solve(rows_of(analysis, choices)) else panic("every game has a stable plan")
-  choices.decisions.map(decision => decision.habit else split_of(decision.undimmed(), pairs))
+  var weights = pairs.map(pair => pair.unknown)
+  for decision in choices.decisions {
+    first = decision.undimmed()[0].number
+    weights[first] = pairs[first].sum
+  }
+
+  weights
 }
 
 // Rows and unknowns are numbered as the choices are. Those that aren't needed stay at 0.
@@ -115,13 +145,12 @@ fn weights_of(choices: Choices) -> List<Sum> {
   weights
 }
 
-fn split_of(open: [Choice], pairs: [Pair]) -> Split {
+fn split_of(open: [Choice], amounts: [Ratio]) -> Split {
   claim every action, _ in result.parts {
     any choice in open { choice.action == action }
   }
 
-  var weights = open.map(choice => pairs[choice.number].unknown)
-  weights[0] = pairs[open[0].number].sum
+  var weights = open.map(choice => amounts[choice.number])
 
   // If the player's own choices keep her from here, no split can change what anyone gets.
   if weights.all(weight => weight.is_zero()) { weights[0] = Ratio.of(1) }

@@ -57,9 +57,12 @@ pub fn Ratio.div(self, positive: Ratio) -> Ratio {
   Ratio.new(@numerator.mul(positive.denominator), @denominator.mul(positive.numerator))
 }
 
+pub fn Ratio.is_less_than(self, other: Ratio) -> Bool {
+  @numerator.mul(other.denominator).compare(other.numerator.mul(@denominator)) < 0
+}
+
 pub fn Ratio.max(self, other: Ratio) -> Ratio {
-  is_less = @numerator.mul(other.denominator).compare(other.numerator.mul(@denominator)) < 0
-  if is_less { other } else { self }
+  if @is_less_than(other) { other } else { self }
 }
 
 // Rounds halves away from zero. A ratio that rounds to zero has no sign.

@@ -493,3 +493,34 @@ test "with nothing hidden, choices that aren't reached are the best, or the firs
 
     """
 }
+
+test "where scores overlap, the first that applies counts" {
+  source = """
+    players Ann, Bob
+    turn a: Ann
+      1, 2, 3: seen by nobody
+    turn b: Bob
+      1, 2, 3: seen by nobody
+    score 0, 0 if a is 1 and b is 1
+    score -1, 1 if a is not 3 and b is 2
+    score 3, -3 if a is 2 and b is 2 or b is 2 and a is 3
+    score 2, -2 if b is 3 and a is 1
+    score -2, 2 if b is 3
+    score 1, -1 if a is 2 and b is 3 or 1
+    score -1, 1 if a is 3 and b is 1
+
+    """
+  expect report_on(source) == """
+    Ann expects 0.000
+    Bob expects 0.000
+    1. Ann has seen nothing
+      1: 50.0%, worth 0.000
+      2: 25.0%, worth 0.000
+      3: 25.0%, worth 0.000
+    2. Bob has seen nothing
+      1: 57.1%, worth 0.000
+      2: 28.6%, worth 0.000
+      3: 14.3%, worth 0.000
+
+    """
+}

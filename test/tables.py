@@ -2,6 +2,7 @@
 # Draws games whose scores are a table. Each has 65,536 endings, and has to take under ten seconds.
 import itertools
 import os
+import random
 import re
 import resource
 import subprocess
@@ -46,5 +47,28 @@ def draw(name, lines):
 turns = [turn(index) for index in range(16)]
 table = [tests(play) for play in itertools.product("ab", repeat=16)]
 draw("sixteen turns", turns + scores(table))
+
+# The time doesn't depend on how the table is written.
+rng = random.Random(1)
+draw("shuffled", turns + rng.sample(scores(rng.sample(row, 16) for row in table), 65536))
+draw("with not", turns + [line.replace("is b", "is not a") for line in scores(table)])
+
+by_score = {}
+for k, row in enumerate(table):
+    by_score.setdefault(won(k), []).append(" and ".join(row))
+draw("with or", turns + [f"score {n}, {-n} if {' or '.join(rows)}" for n, rows in by_score.items()])
+
+paces = [str(pace) for pace in range(256)]
+draw("256 by 256", [turn(0, paces), turn(1, paces)] + scores(map(tests, itertools.product(paces, paces))))
+
+# Each opening leads to its own turns and its own table, which doesn't mention the opening.
+parts = [turn(0, "wxyz")]
+for part, opening in enumerate("wxyz"):
+    for index in range(14):
+        parts.append(f"turn {opening}{index}: Bob if t0 is {opening}\n  a, b: seen by Ann")
+    for k, play in enumerate(itertools.product("ab", repeat=14), start=part << 14):
+        row = [f"{opening}{index} is {action}" for index, action in enumerate(play)]
+        parts.append(f"score {won(k)}, {-won(k)} if {' and '.join(row)}")
+draw("four tables", parts)
 
 sys.exit("\n".join(failures) or 0)

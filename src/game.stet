@@ -41,6 +41,13 @@ pub fn Step.line(self) -> Int {
   }
 }
 
+pub fn Step.condition(self) -> read Condition {
+  match self {
+    :turn(turn) => turn.condition
+    :payoff(payoff) => payoff.condition
+  }
+}
+
 pub fn Turn.has_odds(self) -> Bool { @offers.any(offer => offer.move.odds is not none) }
 
 pub fn Condition.always() -> Condition { Condition { alternatives: [[]] } }
@@ -64,7 +71,7 @@ pub fn Condition.holds(self, past: [Frozen<Move>]) -> Bool {
   @alternatives.any(tests => tests.all(test => test.passes(past)))
 }
 
-fn Test.passes(self, past: [Frozen<Move>]) -> Bool {
+pub fn Test.passes(self, past: [Frozen<Move>]) -> Bool {
   was_taken = past.any(move => move.turn == @turn and @actions.has(move.action))
   was_taken != @is_negated
 }

@@ -3,6 +3,7 @@ part proofs/tree
 
 import ./game { Game, Mistake, Move, Mover, Odds, Score, Step, Turn, is_met }
 import ./ratio { Ratio, is_quotient }
+import ./steps { Index }
 import ./words { as_written }
 
 // The first position is the root, and each position comes before those that it leads to.
@@ -188,7 +189,7 @@ pub fn unfold(game: Game) -> Tree {
   claim if succeeds { has_true_ranges(result) }
 
   var tree = Tree { positions: [], endings: [] }
-  _ = tree.grow(game, 0, [])
+  _ = tree.grow(game, Index.new(game), 0, [])
   if tree.positions.is_empty() {
     fail Mistake { line: none, message: "the game ends before anyone has a turn" }
   }
@@ -198,7 +199,13 @@ pub fn unfold(game: Game) -> Tree {
 }
 
 // Adds all that can follow `past`, from the first step that applies, and returns where it starts.
-fn Tree.grow(edit self, game: Game, first_step: Size, past: [Frozen<Move>]) -> Target {
+fn Tree.grow(
+  edit self,
+  game: Game,
+  steps: Index,
+  first_step: Size,
+  past: [Frozen<Move>],
+) -> Target {
   claim if succeeds { only_adds(old self, self) }
   claim if succeeds { comes_next(game, self, first_step, past, result) }
   claim if succeeds and result is :position(position) {
@@ -218,58 +225,56 @@ fn Tree.grow(edit self, game: Game, first_step: Size, past: [Frozen<Move>]) -> T
     every position in old @positions.size..@positions.size { are_side_by_side(self, position) }
   }
 
-  for step in first_step..game.steps.size {
-    match game.steps[step] {
-      :payoff(payoff) => if payoff.condition.holds(past) {
-        @endings.push(Ending { step, scores: payoff.scores })
-        return :ending(@endings.size - 1)
-      }
-      :turn(turn) => if turn.condition.holds(past) {
-        position = @positions.size
-        @positions.push(Position { step, mover: turn.mover, past, branches: [] })
-        moves = available_moves(turn, past)
-        for index, move in moves {
-          invariant @positions[position].branches.size == index
-          invariant @positions[position].step == step and @positions[position].mover == turn.mover
-          invariant every at, branch in @positions[position].branches {
-            branch.action == moves[at].action
-              and branch.odds == moves[at].odds
-              and comes_next(game, self, step + 1, past + [moves[at]], branch.target)
-          }
-
-          invariant every later in position + 1..@positions.size {
-            follows_turn(game, self, @positions[later])
-          }
-
-          invariant are_side_by_side(self, position)
-          invariant if index == 0 {
-            @endings.size == old @endings.size
-          } else {
-            spans(self, :position(position), old @endings.size, @endings.size)
-          }
-
-          // The positions below the earlier branches are finished, and stay as they are.
-          invariant every later in position + 1..@positions.size { are_side_by_side(self, later) }
-
-          first_ending = @endings.size
-          target = @grow(game, step + 1, past + [move])
-          branch = Branch {
-            action: move.action,
-            odds: move.odds,
-            target,
-            first_ending,
-            end_ending: @endings.size,
-          }
-
-          @positions[position].branches.push(branch)
+  step = steps.next(first_step, past)
+    else fail Mistake { line: none, message: "no score applies {describe(past)}" }
+  match game.steps[step] {
+    :payoff(payoff) => {
+      @endings.push(Ending { step, scores: payoff.scores })
+      :ending(@endings.size - 1)
+    }
+    :turn(turn) => {
+      position = @positions.size
+      @positions.push(Position { step, mover: turn.mover, past, branches: [] })
+      moves = available_moves(turn, past)
+      for index, move in moves {
+        invariant @positions[position].branches.size == index
+        invariant @positions[position].step == step and @positions[position].mover == turn.mover
+        invariant every at, branch in @positions[position].branches {
+          branch.action == moves[at].action
+            and branch.odds == moves[at].odds
+            and comes_next(game, self, step + 1, past + [moves[at]], branch.target)
         }
 
-        return :position(position)
+        invariant every later in position + 1..@positions.size {
+          follows_turn(game, self, @positions[later])
+        }
+
+        invariant are_side_by_side(self, position)
+        invariant if index == 0 {
+          @endings.size == old @endings.size
+        } else {
+          spans(self, :position(position), old @endings.size, @endings.size)
+        }
+
+        // The positions below the earlier branches are finished, and stay as they are.
+        invariant every later in position + 1..@positions.size { are_side_by_side(self, later) }
+
+        first_ending = @endings.size
+        target = @grow(game, steps, step + 1, past + [move])
+        branch = Branch {
+          action: move.action,
+          odds: move.odds,
+          target,
+          first_ending,
+          end_ending: @endings.size,
+        }
+
+        @positions[position].branches.push(branch)
       }
+
+      :position(position)
     }
   }
-
-  fail Mistake { line: none, message: "no score applies {describe(past)}" }
 }
 
 fn available_moves(turn: Turn, past: [Frozen<Move>]) -> List<Frozen<Move>> {

@@ -10,7 +10,7 @@ const reserved_names: List<Text> = ["chance", "everyone", "nobody"]
 const missing_colon = `a colon is missing before "odds"`
 
 pub fn game(source: Str) -> Game {
-  var game = Game { title: none, players: [], steps: [] }
+  var game = Game { title: none, players: [], steps: [], step_of_turn: Map() }
 
   // Names that look the same have to be the same, however their accents were typed.
   normalized = unicode.nfc(source)
@@ -58,6 +58,7 @@ fn read_line(edit game: Game, number: Int, text: Str) {
     fail line.unexpected(`"title" or "players"`)
   } else if line.skip("turn") {
     turn = read_turn(edit line, game)
+    game.step_of_turn[turn.name] = game.steps.size
     game.steps.push(:turn(turn))
   } else if line.skip("score") {
     payoff = read_payoff(edit line, game)
@@ -83,14 +84,14 @@ fn read_players(edit line: Line) -> List<Text> {
 // turn reply: Bob if opening is bet
 fn read_turn(edit line: Line, game: Game) -> Turn {
   name = line.name("the turn's name")
-  if find_turn(game.steps, name) is some(earlier) {
-    fail line.mistake("line {earlier.line} already has a turn called \"{name}\"")
+  if game.step_of_turn.get(name) is some(earlier) {
+    fail line.mistake("line {game.steps[earlier].line()} already has a turn called \"{name}\"")
   }
 
   line.demand(":")
   who = line.name(`a player or "chance"`)
   mover: Mover = if who == "chance" { :chance } else { :player(find_player(line, game, who)) }
-  condition = read_condition(edit line, game.steps)
+  condition = read_condition(edit line, game, game.steps.size)
   Turn { line: line.number, name, mover, condition, offers: [] }
 }
 
@@ -100,7 +101,7 @@ fn read_offers(edit line: Line, game: Game) -> List<Offer> {
   some(:turn(turn)) = game.steps.last()
     else fail line.mistake("an indented line lists actions, so it has to be under a turn")
   actions = line.names("an action")
-  condition = read_condition(edit line, game.steps[..game.steps.size - 1])
+  condition = read_condition(edit line, game, game.steps.size - 1)
   if not (line.skip(":") and line.skip("seen") and line.skip("by")) {
     fail line.unexpected(`": seen by" and who sees the action`)
   }
@@ -215,12 +216,14 @@ fn read_payoff(edit line: Line, game: Game) -> Payoff {
     fail line.mistake("expected one score for each player, in the order {players}")
   }
 
-  condition = read_condition(edit line, game.steps)
+  condition = read_condition(edit line, game, game.steps.size)
   Payoff { line: line.number, scores, condition }
 }
 
 // if card is queen or king and reply is not fold or opening is check
-fn read_condition(edit line: Line, above: [Step]) -> Condition {
+//
+// It can only test the turns that come before `own_step`.
+fn read_condition(edit line: Line, game: Game, own_step: Size) -> Condition {
   if not line.skip("if") { return Condition.always() }
 
   var alternatives = List<List<Test>>(), tests = List<Test>(), turn = line.name("a turn's name")
@@ -235,7 +238,7 @@ fn read_condition(edit line: Line, above: [Step]) -> Condition {
     }
 
     test = Test { turn, actions, is_negated }
-    check_names(line, test, above)
+    check_names(line, test, game, own_step)
     tests.push(test)
 
     if next_alternative is some(name) {
@@ -250,8 +253,8 @@ fn read_condition(edit line: Line, above: [Step]) -> Condition {
   }
 }
 
-fn check_names(line: Line, test: Test, above: [Step]) {
-  turn = find_turn(above, test.turn)
+fn check_names(line: Line, test: Test, game: Game, own_step: Size) {
+  turn = find_turn(game, test.turn, own_step)
     else fail line.mistake("there's no earlier turn called \"{test.turn}\"")
   for action in test.actions {
     if not turn.offers.any(offer => offer.move.action == action) {
@@ -266,12 +269,10 @@ fn check_names(line: Line, test: Test, above: [Step]) {
   }
 }
 
-fn find_turn(steps: [Step], name: Str) -> read Turn? {
-  for step in steps {
-    if step is :turn(turn) and turn.name == name { return turn }
-  }
-
-  none
+fn find_turn(game: Game, name: Str, before: Size) -> read Turn? {
+  step = try game.step_of_turn.get(name)
+  if step >= before { return none }
+  game.turn_at(step)
 }
 
 fn find_player(line: Line, game: Game, name: Str) -> Size {

@@ -1,0 +1,100 @@
+#!/usr/bin/env python3
+# Solves well-known games, each of which has to take under ten seconds.
+import itertools
+import os
+import resource
+import subprocess
+import sys
+
+PLAYERS = ["Ann", "Bob"]
+
+
+def zero_sum(won):
+    return f"score {won:.6f}, {-won:.6f}"
+
+
+def leduc(ranks, score=zero_sum):
+    cards, ids = range(ranks), itertools.count()
+    lines = ["turn x: chance", f"  {', '.join(map(str, cards))}: seen by Ann", "turn y: chance"]
+
+    # Returns the ways that the round can go on.
+    def betting(condition, pot, size, who=0, bets=0):
+        turn, ends = f"t{next(ids)}", []
+        actions = ["fold", "call", "bet"][: 4 - bets] if bets else ["check", "bet"]
+        lines.append(f"turn {turn}: {PLAYERS[who]}{condition}")
+        lines.append(f"  {', '.join(actions)}: seen by everyone")
+        for action in actions:
+            after = f" if {turn} is {action}"
+            if action == "fold":
+                lines.append(score((pot - size) * (1 if who else -1)) + after)
+            elif action == "bet":
+                ends += betting(after, pot + size, size, 1 - who, bets + 1)
+            elif action == "check" and not who:
+                ends += betting(after, pot, size, 1)
+            else:
+                ends.append((after, pot))
+        return ends
+
+    for c in cards:
+        lines += [f"  {c} if x is {c}: seen by Bob", f"  {c} if x is not {c}: seen by Bob: odds 2"]
+    first_round = betting("", 1, 2)
+    lines.append("turn z: chance")
+    for c in cards:
+        one_left = f"x is {c} and y is not {c} or x is not {c} and y is {c}"
+        lines.append(f"  {c} if {one_left}: seen by everyone")
+        lines.append(f"  {c} if x is not {c} and y is not {c}: seen by everyone: odds 2")
+    for after, pot in [end for start in first_round for end in betting(*start, 4)]:
+        for x, y, z in itertools.product(cards, repeat=3):
+            won = 0 if x == y else pot if (x == z, x) > (y == z, y) else -pot
+            if not x == y == z:
+                lines.append(f"{score(won)}{after} and x is {x} and y is {y} and z is {z}")
+    return "\n".join(lines)
+
+
+def duel(n, score=zero_sum):
+    paces = range(1, n + 1)
+    actions = f"  {', '.join(map(str, paces))}: seen by nobody"
+    lines = ["turn a: Ann", actions, "turn b: Bob", actions]
+    for a, b in itertools.product(paces, paces):
+        won = (a - b) / n + ((a < b) - (a > b)) * a * b / n / n
+        lines.append(f"{score(won)} if a is {a} and b is {b}")
+    return "\n".join(lines)
+
+
+def open_turns(n, score=zero_sum):
+    lines = [f"turn t{i}: {PLAYERS[i % 2]}\n  a, b: seen by everyone" for i in range(n)]
+    for k, play in enumerate(itertools.product("ab", repeat=n)):
+        tests = " and ".join(f"t{i} is {action}" for i, action in enumerate(play))
+        lines.append(f"{score(k * k % 19 - 9)} if {tests}")
+    return "\n".join(lines)
+
+
+# This counts the program's own time, since the other scripts are running too.
+def limit_time():
+    resource.setrlimit(resource.RLIMIT_CPU, (10, 10))
+
+
+failures = []
+
+
+# The program checks that its plan is exactly stable, and fails if it isn't.
+def solve(name, game, ann_expects=""):
+    run = subprocess.run(
+        [os.environ["PROGRAM"], "--solve"],
+        input="players Ann, Bob\n" + game,
+        text=True,
+        capture_output=True,
+        preexec_fn=limit_time,
+    )
+    if run.returncode != 0:
+        failures.append(f"{name}: too slow, or refused: {run.returncode} {run.stderr[:200]}")
+    elif not run.stdout.startswith(f"Ann expects {ann_expects}"):
+        failures.append(f"{name}: {run.stdout.splitlines()[0]}")
+
+
+solve("Leduc poker, three ranks", leduc(3), "-0.086")
+solve("Leduc poker, five ranks", leduc(5), "-0.113")
+solve("the silent duel", duel(80), "0.000")
+solve("twelve open turns", open_turns(12), "-3.000")
+
+sys.exit("\n".join(failures) or 0)

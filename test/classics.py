@@ -2,6 +2,7 @@
 # Solves well-known games, each of which has to take under ten seconds.
 import itertools
 import os
+import random
 import resource
 import subprocess
 import sys
@@ -96,5 +97,22 @@ solve("Leduc poker, three ranks", leduc(3), "-0.086")
 solve("Leduc poker, five ranks", leduc(5), "-0.113")
 solve("the silent duel", duel(80), "0.000")
 solve("twelve open turns", open_turns(12), "-3.000")
+
+# Nor does an edit bring the wait back, whether it changes the scores, the odds or the size.
+rng = random.Random(1)
+for edit, score in [
+    ("a rake", lambda won: f"score {min(won, 0.95 * won):.6f}, {min(-won, -0.95 * won):.6f}"),
+    ("near ties", lambda won: zero_sum(won + rng.randint(-999, 999) / 10**6)),
+    ("large scores", lambda won: zero_sum(won * 10**6 + 10**9)),
+    ("random scores", lambda won: zero_sum(rng.randint(-99, 99))),
+]:
+    for game, size in [(leduc, 5), (duel, 80), (open_turns, 12)]:
+        solve(f"{game.__name__} with {edit}", game(size, score))
+
+for line, odds in [("4: seen by Ann", "1, 1000000, 7, 999983, 500"), ("by everyone", "1, 999983")]:
+    solve(f"leduc with odds {odds}", leduc(5).replace(line, f"{line}: odds {odds}", 1))
+
+solve("a longer duel", duel(100), "0.000")
+solve("sixteen open turns", open_turns(16))
 
 sys.exit("\n".join(failures) or 0)

@@ -15,7 +15,7 @@ pub fn Approx.of(number: F64) -> Approx { Approx { high: number, low: 0.0 } }
 pub fn Approx.of_scaled(number: Integer, bits: Size) -> Approx {
   require number.magnitude.bit_length() <= bits
 
-  scaled = number.shl(512).shr(bits)
+  scaled = Integer.from_sign_and_magnitude(number.negative, number.magnitude.shl(512).shr(bits))
   high = scaled.to_float() else panic("an F64 can hold 512 bits")
   rest = scaled.sub(Integer.from_float(high) else panic("it's finite"))
   low = rest.to_float() else panic("the rest is smaller")

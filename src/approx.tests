@@ -17,5 +17,5 @@ test "numbers differ even if an F64 couldn't tell them apart" {
 
 test "a number of any size can be scaled" {
   expect Approx.of_scaled(Integer.from_int(-3).shl(5000), 5002).high == -0.75
-  expect Approx.of_scaled(Integer.from_int(3), 5002).is_zero()
+  expect Approx.of_scaled(Integer.from_int(each(3, -3)), 5002).is_zero()
 }

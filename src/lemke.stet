@@ -4,7 +4,10 @@
 // It starts with every unknown at 0, and with just enough help added to some of the sums that none
 // is negative. It then swaps one variable at a time into the basis, which is the variables that
 // may be above 0, until no help is needed.
+//
+// That's slow, so it first tries a guess at the last basis, which is nearly always right.
 import big { Integer }
+import ./guess
 import ./linear { Sum }
 import ./ratio { Ratio }
 
@@ -22,6 +25,37 @@ type Tableau { equations: List<Equation> }
 
 // The method can't solve every such problem, and returns none if it finds no way on.
 pub fn solve(rows: [Row]) -> List<Pair>? {
+  if guess.basic_unknowns(rows) is some(basic) and confirm(rows, basic) is some(pairs) {
+    return pairs
+  }
+
+  search(rows)
+}
+
+// Finds the values that make these unknowns' sums 0, with every other unknown at 0. Returns none if
+// that doesn't settle them, or makes any unknown or sum negative.
+pub fn confirm(rows: [Row], basic: Set<Size>) -> List<Pair>? {
+  var tableau = Tableau { equations: [] }
+  for index, row in rows {
+    var zero = row.sum.with_only(basic)
+    if not basic.has(index) { zero.subtract(Sum.of_variable(rows.size + index)) }
+    tableau.equations.push(Equation { basic: rows.size + index, zero })
+  }
+
+  // Each of the sums that are 0 gives way to an unknown. Taking the shortest first keeps them
+  // short.
+  var unsolved = basic.keys()
+  while unsolved.find_min_by(index => tableau.equations[index].zero.terms.size) is some(at) {
+    index = unsolved.swap_remove(at)
+    _ = tableau.pivot(index, try tableau.equations[index].zero.terms.keys().first())
+  }
+
+  if tableau.equations.any(equation => equation.zero.constant.negative) { return none }
+  tableau.pairs()
+}
+
+// The method itself, with no guess.
+pub fn search(rows: [Row]) -> List<Pair>? {
   var tableau = Tableau.new(rows)
   if rows.all(row => not row.sum.constant.negative) { return tableau.pairs() }
 

@@ -30,7 +30,34 @@ test "a problem with positive coefficients is solved, however many ties it has" 
   size = 1 + rng.below(8)
   lines: List<List<Int>> =
     List.filled_by(size, _ => [rng.below(3) - 2] + List.filled_by(size, _ => 1 + rng.below(3)))
-  pairs = solve(rows_of(lines)) else panic("{lines} wasn't solved")
+  rows = rows_of(lines)
+  expect_solves(solve(rows) else panic("{lines} wasn't solved"), lines)
+  expect_solves(search(rows) else panic("{lines} wasn't solved without a guess"), lines)
+  expect guess.basic_unknowns(rows) is some(basic) and confirm(rows, basic) is not none
+}
+
+test "any guess at all is refused, or gives a right answer" (seed: Int) {
+  var rng = random.new(seed)
+  lines = List.filled_by(4, _ => List.filled_by(5, _ => rng.below(5) - 2))
+  for bits in 0..16 {
+    var basic = Set<Size>()
+    for unknown in 0..4 {
+      if (bits >> unknown) % 2 == 1 { basic.add(unknown) }
+    }
+
+    if confirm(rows_of(lines), basic) is some(pairs) { expect_solves(pairs, lines) }
+  }
+}
+
+test "a problem is still solved if rounding misleads the guess" {
+  var sum = Sum.of_constant(Integer.from_int(-1).shl(1000))
+  sum.add(Sum.of_variable(0))
+  rows: List<Row> = [Row { sum, gets_help: true }]
+  expect guess.basic_unknowns(rows) is none
+  expect solve(rows) is some(pairs) and pairs[0].unknown.numerator == Integer.from_int(1).shl(1000)
+}
+
+fn expect_solves(pairs: [Pair], lines: [List<Int>]) {
   for index, pair in pairs {
     var sum = Ratio.of(lines[index][0])
     for at, other in pairs {

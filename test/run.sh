@@ -28,7 +28,7 @@ diff - sums <<END
 4030317013 13776 tipoff.svg
 END
 
-# So do their reports and solved pictures, from before there were habits.
+# A game always gives the same plan, on any machine. A change to the solver may pick another.
 for name in ambush bluff kuhn smuggler; do
   "$PROGRAM" "$examples/$name.game" --solve -o plan.svg > plan.txt
   cat plan.txt plan.svg > "$name.solved"
@@ -38,7 +38,7 @@ diff - sums <<END
 3652926215 9291 ambush.solved
 3416387126 6889 bluff.solved
 3226936558 33337 kuhn.solved
-3358759875 18650 smuggler.solved
+2707203372 18649 smuggler.solved
 END
 
 expect_count kuhn.svg enclosure 12

@@ -57,16 +57,27 @@ pub fn Turn.has_odds(self) -> Bool { @offers.any(offer => offer.move.odds is not
 
 pub fn Condition.always() -> Condition { Condition { alternatives: [[]] } }
 
-// What a condition means. A turn that was skipped has no move, so it `is not` any action.
+// What a test means. A turn that was skipped has no move, so it `is not` any action.
+pub spec fn is_passed(test: Test, past: [Frozen<Move>]) -> Bool {
+  if test.is_negated {
+    every move in past { move.turn != test.turn or not test.actions.has(move.action) }
+  } else {
+    any move in past { move.turn == test.turn and test.actions.has(move.action) }
+  }
+}
+
+pub spec fn are_passed(tests: [Test], past: [Frozen<Move>]) -> Bool {
+  every test in tests { is_passed(test, past) }
+}
+
 pub spec fn is_met(condition: Condition, past: [Frozen<Move>]) -> Bool {
-  any tests in condition.alternatives {
-    every test in tests {
-      if test.is_negated {
-        every move in past { move.turn != test.turn or not test.actions.has(move.action) }
-      } else {
-        any move in past { move.turn == test.turn and test.actions.has(move.action) }
-      }
-    }
+  any tests in condition.alternatives { are_passed(tests, past) }
+}
+
+pub spec fn applies(step: Step, past: [Frozen<Move>]) -> Bool {
+  match step {
+    :turn(turn) => is_met(turn.condition, past)
+    :payoff(payoff) => is_met(payoff.condition, past)
   }
 }
 
@@ -77,6 +88,8 @@ pub fn Condition.holds(self, past: [Frozen<Move>]) -> Bool {
 }
 
 pub fn Test.passes(self, past: [Frozen<Move>]) -> Bool {
+  claim result == is_passed(self, past)
+
   was_taken = past.any(move => move.turn == @turn and @actions.has(move.action))
   was_taken != @is_negated
 }

@@ -1,9 +1,9 @@
 // Unfolds a game into every way that it can be played.
 part proofs/tree
 
-import ./game { Game, Mistake, Move, Mover, Odds, Score, Step, Turn, is_met }
+import ./game { Game, Mistake, Move, Mover, Odds, Score, Turn, applies, is_met }
 import ./ratio { Ratio, is_quotient }
-import ./steps { Index }
+import ./steps { Index, is_index_of }
 import ./words { as_written }
 
 // The first position is the root, and each position comes before those that it leads to.
@@ -91,13 +91,6 @@ pub spec fn has_true_ranges(tree: Tree) -> Bool {
             == (branch.first_ending <= ending < branch.end_ending)
         }
     }
-  }
-}
-
-spec fn applies(step: Step, past: [Frozen<Move>]) -> Bool {
-  match step {
-    :turn(turn) => is_met(turn.condition, past)
-    :payoff(payoff) => is_met(payoff.condition, past)
   }
 }
 
@@ -206,6 +199,7 @@ fn Tree.grow(
   first_step: Size,
   past: [Frozen<Move>],
 ) -> Target {
+  proved require is_index_of(steps, game)
   claim if succeeds { only_adds(old self, self) }
   claim if succeeds { comes_next(game, self, first_step, past, result) }
   claim if succeeds and result is :position(position) {

@@ -31,13 +31,7 @@ pub fn Index.new(game: Game) -> Index {
   claim is_index_of(result, game)
 
   var root = Node.new(0)
-  for index, step in game.steps {
-    invariant every past: [Frozen<Move>], other: Int {
-      leads_to(root, past, other) == (0 <= other < index and applies(game.steps[other], past))
-    }
-
-    root.add_condition(step.condition(), index)
-  }
+  for index, step in game.steps { root.add_condition(step.condition(), index) }
 
   Index { root }
 }

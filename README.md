@@ -27,10 +27,15 @@ with 141.
 `-o` replaces an ordinary file only if it's empty or begins with `<svg`. Otherwise it exits with 2,
 and writes nothing, not even a report. It can also name a device or a pipe.
 
-It sets no limit on size, but each turn multiplies the tree: 65,536 endings take about 3 seconds and
-200 MB, and each doubling takes about twice that. The cost grows with the square of a turn's actions
-or a play's length. So 65,536 actions in one turn take 20 seconds, and 8,000 turns in a row take
-700 MB.
+It sets no limit on size, but each turn multiplies the tree. Drawing 65,536 endings takes one or two
+seconds, even if each has its own score line, and 200 to 450 MB. Each doubling takes about twice that.
+
+Drawing is still slow in these cases:
+- The cost grows with the square of a turn's actions, of a play's length, and of the number of turns
+  in the file. So 65,536 actions in one turn take 20 seconds, 8,000 turns in a row take up to 4 GB,
+  and 32,768 endings with a separate turn for each position take 13 seconds.
+- A table of 65,536 scores takes 10 seconds if its lines spell the same test in two ways at random,
+  such as `is a` and `is not b`.
 
 ## Describing a game
 
@@ -127,9 +132,26 @@ prints a report in place of the picture. This is for the game above, with `odds 
 - With `-o FILE`, it first saves the picture, with every branch's percentage and each player's
   expected score. If that fails, there's no report. `--solve -o -` is a wrong option.
 
-Kuhn poker with 13 cards (780 endings) takes one or two seconds, and with 52 cards (13,260 endings)
-about five. But the time depends on the scores too, and has no limit. With random scores, one game of
-26 cards took 44 seconds, and one with 65,536 endings had used 3 GB when it was stopped at 100.
+| Game | Endings | Time to solve |
+|-|-|-|
+| Leduc poker, three ranks | 1,116 | 0.5 s |
+| Leduc poker, five ranks | 5,500 | 0.8 s |
+| Leduc poker, eight ranks | 22,936 | 5 s |
+| Kuhn poker, 52 cards | 13,260 | 0.7 s |
+| Liar's dice, five faces | 25,575 | 6 s |
+| The silent duel, 80 paces | 6,400 | 0.2 s |
+| The silent duel, 256 paces | 65,536 | 14 s |
+| Twelve open turns, a table of scores | 4,096 | 0.1 s |
+| Sixteen open turns, a table of scores | 65,536 | 1.3 s |
+
+Where positions share enclosures, the time has no limit, and solving is still slow in these cases:
+- **Many thousands of enclosures.** Sixteen turns, of which Ann's are hidden, have 22,100. That game
+  was stopped after two minutes.
+- **Irregular scores that don't cancel out.** Kuhn poker with a random score for each player took half
+  a second with 26 cards, but was stopped after two minutes with 52.
+- **A wrong first guess.** The solver finds a plan in rounded numbers, and then works it out exactly.
+  If rounding has misled it, it starts again in exact fractions, which can take hundreds of times as
+  long. None of the games above needs that.
 
 ## What's proved, and what's tested
 
@@ -174,11 +196,16 @@ Checked on every call:
 
 Only tested, mostly by comparing with a separate model on random games that use every kind of line,
 condition and witness:
-- **Reading the file,** including who sees each action, in what disguise, and with what odds.
+- **Reading the file,** including who sees each action, in what disguise, and with what odds. A
+  colon that's left out, or added after a word, is a mistake at its line.
+- **Speed.** Leduc poker with five ranks, the duel of 80 paces and twelve open turns are each solved
+  in ten seconds, with their own scores and with others. A table of 65,536 scores is drawn in that
+  time, written in six ways.
 - **Solving.** A stable plan is found. On small games, the expected scores, best replies and worths
-  match those found by trying every way to make the free choices. The report has the right
-  numbering, order, marks and digits. The examples' reports and solved pictures are the same as
-  before there were habits.
+  match those found by trying every way to make the free choices. Where no two positions share an
+  enclosure, the plan is the best play from every position, with ties going to the first action
+  written. The report has the right numbering, order, marks and digits. The examples' reports and
+  solved pictures match saved checksums.
 - **The other refusals, and the warnings.** A game that can be played through is unfolded, and one
   with a missing score, or a missing or repeated action, is refused.
 - **Saving.** `-o` leaves alone any file that isn't empty or a picture. The game's file is safe from

@@ -1,5 +1,7 @@
 # Reviews
 
+These describe the program as it was then. README.md has today's rules and times.
+
 ## 2027-01-09, after habits (22d2ad2)
 
 One bug, which is about time. I saw no wrong answer, panic or wrong picture.

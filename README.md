@@ -151,7 +151,7 @@ Where positions share enclosures, the time has no limit, and solving is still sl
   a second with 26 cards, but was stopped after two minutes with 52.
 - **A wrong first guess.** The solver finds a plan in rounded numbers, and then works it out exactly.
   If rounding has misled it, it starts again in exact fractions, which can take hundreds of times as
-  long. None of the games above needs that.
+  long. No game in the table needs that.
 
 ## What's proved, and what's tested
 
@@ -196,8 +196,8 @@ Checked on every call:
 
 Only tested, mostly by comparing with a separate model on random games that use every kind of line,
 condition and witness:
-- **Reading the file,** including who sees each action, in what disguise, and with what odds. A
-  colon that's left out, or added after a word, is a mistake at its line.
+- **Reading the file,** including who sees each action, in what disguise, and with what odds.
+  Outside a title, a comment or quotes, a missing or extra colon is a mistake at its line.
 - **Speed.** Leduc poker with five ranks, the duel of 80 paces and twelve open turns are each solved
   in ten seconds, with their own scores and with others. A table of 65,536 scores is drawn in that
   time, written in six ways.

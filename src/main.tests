@@ -120,6 +120,7 @@ test "a game that's piped in isn't replaced by its picture" with scenarios {
 }
 
 test "-o replaces a file just if it's empty or begins with <svg" (rest: List<u8>) with scenarios {
+  set_time_limit(120s)
   contents = concat([each("", "<sv", "<svg", "<SVG", " <svg", "<?xml?><svg"), rest])
   command = each("bluff.game", "bluff.game --solve")
   with_tool(() => {

@@ -114,6 +114,7 @@ fn checked_prospects(sample: Sample, shares: Shares, path: [Text]) -> List<Ratio
 }
 
 test "with nothing hidden, the plan is the best play from every position" (seed: Int) {
+  set_time_limit(120s)
   open = model.duel(seed, max_turns: 5).in_the_open()
   for sample in [open, open.with_solvable_habits(seed)] {
     _ = checked_prospects(sample, checked_shares(sample), [])

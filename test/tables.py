@@ -36,7 +36,9 @@ failures = []
 
 def draw(name, lines):
     game = "\n".join(["players Ann, Bob"] + lines).encode()
-    run = subprocess.run(os.environ["PROGRAM"], input=game, capture_output=True, preexec_fn=limit_time)
+    run = subprocess.run(
+        os.environ["PROGRAM"], input=game, capture_output=True, preexec_fn=limit_time
+    )
     drawn = re.findall('class="score"[^>]*>([^<]*)', run.stdout.decode().replace("−", "-"))
     if run.returncode != 0 or run.stderr:
         failures.append(f"{name}: too slow, or refused: {run.returncode} {run.stderr[:200]}")
@@ -59,7 +61,8 @@ for k, row in enumerate(table):
 draw("with or", turns + [f"score {n}, {-n} if {' or '.join(rows)}" for n, rows in by_score.items()])
 
 paces = [str(pace) for pace in range(256)]
-draw("256 by 256", [turn(0, paces), turn(1, paces)] + scores(map(tests, itertools.product(paces, paces))))
+square = [tests(play) for play in itertools.product(paces, paces)]
+draw("256 by 256", [turn(0, paces), turn(1, paces)] + scores(square))
 
 # Each opening leads to its own turns and its own table, which doesn't mention the opening.
 parts = [turn(0, "wxyz")]

@@ -1,8 +1,5 @@
 # Notes
 
-## Open questions about the spec
-None.
-
 ## Rules that must always hold
 1. Two positions share an enclosure exactly when the same player chooses at both, having seen the
    same things. An unseen action leaves no trace, not even that a turn went by.
@@ -16,17 +13,20 @@ None.
 7. Odds, whether chance's or a habit's, never change enclosures, dimming or the order of branches.
 8. A plan is stable. Before rounding, neither player can raise their expected score by changing only
    their own free choices.
-9. A plan's shares are the same throughout an enclosure, and add up to 100% before rounding. A free
-   choice gives a dimmed action none, even where play never goes. A habit may give it some.
-10. A game that's accepted gives exactly the unsolved picture that it always has. Where several
-    plans are stable, a new version may pick another, but each version always picks the same one.
-11. A plan follows every habit exactly, before rounding, even where play never goes. A player has a
-    habit at just the positions where an available action has odds written.
-12. No plan lets a player act on what she can't see. If she has a habit at one position, and other
-    shares or a free choice at one that looks the same, `--solve` tells me, and writes nothing.
-    Without `--solve`, the game is drawn as written.
-13. `-o` never replaces a file that holds anything but a picture.
-14. Where no two positions share an enclosure, a plan is the best play from every position, reached
+9. No plan lets a player act on what she can't see, so its shares are the same throughout an
+   enclosure. Before rounding, and even where play never goes, they add up to 100%, follow every
+   habit exactly, and give a dimmed action none of a free choice. A player has a habit at just the
+   positions where an available action has odds written. If a position that looks the same has other
+   shares or a free choice, even of one action, `--solve` tells me, and writes nothing. Without
+   `--solve`, the game is drawn as written.
+10. One game always gives the same picture and the same plan. Where several plans are stable, only a
+    new version may pick another.
+11. My files are safe. `-o` never replaces a file that holds anything but a picture, and a refused
+    game replaces nothing. Neither the picture nor the report ever goes into the game's own file,
+    whether each is named or redirected. If either would, or a disk error makes that impossible to
+    check, nothing is written. The command can't protect a game that the shell has already emptied,
+    as `> GAME` does, or a piped game from a redirect, as in `cat GAME | … >> GAME`.
+12. Where no two positions share an enclosure, a plan is the best play from every position, reached
     or not. Each free choice goes wholly to its chooser's best action, or the first written of equals.
 
 ## Other rules
@@ -38,30 +38,19 @@ None.
 - Odds are written in digits alone, so `+2`, `2.0` and `1e3` are mistakes. But any such number after
   `odds` at the end of an unquoted disguise counts as a missing colon.
 - `title : Hi`, with a space, gives the title ": Hi". Only a colon right after `title` is a mistake.
-- A turn of chance with odds on any line shows percentages at all its positions, even those where
-  that line isn't available.
-- Look-alike positions have the same habit if their shares are equal, as with `odds 1, 2` and
-  `odds 2, 4`. A habit never matches a free choice, even where there's only one action.
 - Only the losing action's own branch is dimmed. What follows it is judged separately.
 - If several alternatives beat an action, the picture names the first one written. Where look-alike
   positions list them differently, it goes by the position that the written order reaches first.
 - Look-alike positions may list their actions in different orders, and may be in different turns.
 - The order of branches aims first for the fewest breaks in enclosures, then for the fewest rows
-  between their positions, and then for the written order. A game always gives the same picture.
-- The search for an order has a fixed budget, which suits a short exchange. A larger game may keep
-  breaks that could be avoided, but its outlines are still right.
-- Unless rule 14 applies, where a player's own earlier choices keep her from a free choice, the plan
+  between their positions, and then for the written order.
+- Unless rule 12 applies, where a player's own earlier choices keep her from a free choice, the plan
   gives all of it to the first action that isn't dimmed.
 - An expected score in the picture has its sign written as the scores above it do.
 - The report shows a control character or a direction mark in a name as U+FFFD.
 - A game is refused if a play has no score, a turn offers no action or the same one twice, or it
   ends before any turn. A turn or a score that no play reaches only gets a warning.
-- A refused game leaves an existing picture alone.
-- Neither the picture nor the report ever goes into the game's own file, whether each is named or
-  redirected. If either would, or a disk error makes that impossible to check, nothing is written.
-  The command can't protect a game that the shell has already emptied, as `> GAME` does, or a piped
-  game from a redirect, as in `cat GAME | … >> GAME`.
 - `-o` looks at what its file holds just before saving, so a mistake in the game is reported first. A
   file that isn't empty and can't be read is left alone, with exit code 3.
-- The picture is saved before the report is printed, and stays if the report is then lost. So
-  `--solve -o FILE > FILE` leaves just the picture, and `--solve -o /dev/stdout` prints both.
+- A saved picture stays if the report is then lost. So `--solve -o FILE > FILE` leaves just the
+  picture, and `--solve -o /dev/stdout` prints both.

@@ -296,6 +296,128 @@ test "whatever fails, a report is only printed once its picture is saved" with s
   })
 }
 
+// Bob replies to a card that he doesn't see. The replies start on line 5.
+fn unseen_card(replies: [Str]) -> Text {
+  """
+    players Ann, Bob
+    turn card: chance
+      high, low: seen by Ann
+    turn reply: Bob
+      {replies.join("\n  ")}
+    score 0, 0
+
+    """
+}
+
+const sure_call = """
+  players Ann, Bob
+  turn card: chance
+    high, low: seen by Ann: odds 1, 3
+  turn reply: Bob
+    call, fold: seen by Ann
+  score 1, -1 if reply is fold
+  score 0, 0 if card is high
+  score -2, 2
+
+  """
+
+const sure_call_picture: [u8] = embed "../test/expected/sure_call.svg"
+
+test "a picture with odds, an enclosure and dimming is the same, byte for byte" with scenarios {
+  with_tool(() => {
+    expect run_command("", input: sure_call)
+      == CommandResult { stdout: sure_call_picture.utf8_lossy() }
+  })
+}
+
+test "--solve mixes the actions of an enclosure that spans two turns" with scenarios {
+  source = """
+    players Ann, Bob
+    turn hide: Ann
+      left, right: seen by nobody
+    turn shuffle: Ann if hide is left
+      wait: seen by nobody
+    turn early: Bob if hide is left
+      left, right: seen by Ann
+    turn late: Bob if hide is right
+      right, left: seen by Ann
+    score -2, 2 if early is left
+    score -1, 1 if late is right
+    score 1, -1
+    score 9, 9
+
+    """
+  stdout = """
+    Ann expects -0.200
+    Bob expects 0.200
+    1. Ann has seen nothing
+      left: 40.0%, worth -0.200
+      right: 60.0%, worth -0.200
+    2. Ann has seen left (Ann)
+      wait: 100.0%, worth -0.200
+    3. Bob has seen nothing
+      left: 40.0%, worth 0.200
+      right: 60.0%, worth 0.200
+
+    """
+  with_tool(() => {
+    expect run_command("--solve", input: source)
+      == CommandResult { stdout, stderr: "game-tree: warning: no play reaches line 13\n" }
+  })
+}
+
+test "an action can't depend on a card that only the other player sees" with scenarios {
+  source = unseen_card(["fold: seen by Ann", "call if card is low: seen by Ann"])
+  with_tool(() => {
+    expect run_command("", input: source) == refusal(
+      1,
+      "line 4: Bob can't tell two positions apart, but they offer different actions: "
+        + "(fold) when card is high, and (fold, call) when card is low",
+    )
+  })
+}
+
+test "--solve refuses look-alikes with two different habits" with scenarios {
+  source = unseen_card([
+    "call, fold if card is high: seen by Ann: odds 1, 2",
+    "call, fold if card is low: seen by Ann: odds 2, 1",
+  ])
+  with_tool(() => {
+    expect run_command("--solve", input: source) == refusal(
+      1,
+      "line 4: Bob can't tell two positions apart, so no plan can have "
+        + "the habit (call: 1, fold: 2) when card is high, "
+        + "and the habit (call: 2, fold: 1) when card is low",
+    )
+  })
+}
+
+test "--solve says why its picture can't be saved, and prints no report" with scenarios {
+  with_tool(() => {
+    write_file("my.game", sure_call)
+    expect run_command("my.game --solve -o ./my.game")
+      == refusal(2, "the picture would overwrite the game, whose file isn't a picture")
+    expect read_file("my.game") == sure_call
+    expect run_command("--solve -o missing/out.svg", input: sure_call)
+      == refusal(3, `couldn't write the picture: "missing/out.svg": no such file or folder`)
+  })
+}
+
+test "a missing colon is named, even if a name has swallowed what follows it" with scenarios {
+  with_tool(() => {
+    expect run_command("", input: unseen_card(["call, fold: seen by Ann odds 1, 2"])) == refusal(
+      1,
+      `line 5: a colon is missing before "odds", or else there's no player called "Ann odds 1"`,
+    )
+    expect run_command("", input: unseen_card(["call, fold if card is high or low seen by Ann"]))
+      == refusal(
+        1,
+        `line 5: a colon is missing before "seen", or else `
+          + `the turn "card" has no action called "low seen by Ann"`,
+      )
+  })
+}
+
 test "a damaged game is drawn or refused, and never panics" (position: u16, new_byte: u8?) {
   var source = copy kuhn
   index = Int(position) % source.size

@@ -18,7 +18,8 @@ import big { Integer }
 import ./analysis { Analysis }
 import ./backward
 import ./choices { Choice, Choices, Decision, Trail }
-import ./lemke { Row }
+import ./complementarity { Row }
+import ./lemke
 import ./linear { Sum }
 import ./ratio { Ratio, to_whole_numbers }
 import ./split { Split }

@@ -1,12 +1,12 @@
 // Lemke's method in rounded numbers, which guesses the unknowns that end up in the basis. Nothing
 // relies on its being right, since lemke.stet checks the guess in exact arithmetic.
 //
-// The variables are numbered as they are there. Each has a column, and the basic variables'
-// columns, times their values, add up to the rows' constants.
+// Each variable has a column, and the basic variables' columns, times their values, add up to the
+// rows' constants.
 import random
 import ./approx { Approx }
+import ./complementarity { Row, Variables }
 import ./inverse { Column, Inverse }
-import ./lemke { Row }
 
 // Each swap makes the inverse slower and less accurate, so it's worked out again after this many.
 const swaps_per_inverse = 40
@@ -22,8 +22,9 @@ pub fn basic_unknowns(rows: [Row]) -> Set<Size>? {
   if rows.all(row => not row.sum.constant.negative) { return Set<Size>() }
 
   problem = Problem.new(rows)
-  help: Size = 2 * rows.size
-  var basic = List.filled_by(rows.size, row => Size(rows.size + row)), entering = help
+  variables = Variables.of(rows)
+  help = variables.help()
+  var basic = List.filled_by(rows.size, row => variables.sum(row)), entering = help
   var seen = Set<List<Size>>()
   while not seen.has(basic) {
     seen.add(basic)
@@ -31,10 +32,10 @@ pub fn basic_unknowns(rows: [Row]) -> Set<Size>? {
     for _ in 0..swaps_per_inverse {
       leaving = try basis.swap_in(entering, problem.columns[entering], is_first: entering == help)
       if leaving == help {
-        return Set.of(basis.inverse.names.filter(name => name < rows.size))
+        return Set.of(basis.inverse.names.filter(name => variables.is_unknown(name)))
       }
 
-      entering = (leaving + rows.size) % (2 * rows.size)
+      entering = variables.partner(leaving)
     }
 
     basic = basis.inverse.names.sorted()
@@ -44,9 +45,10 @@ pub fn basic_unknowns(rows: [Row]) -> Set<Size>? {
 }
 
 fn Problem.new(rows: [Row]) -> Problem {
+  variables = Variables.of(rows)
   var rng = random.new(1)  // The seed is fixed, so that a game always gives the same plan.
   var problem = Problem {
-    columns: List.filled(2 * rows.size + 1, Map()),
+    columns: List.filled(variables.count(), Map()),
     constants: Map(),
     nudges: Map(),
   }
@@ -60,13 +62,13 @@ fn Problem.new(rows: [Row]) -> Problem {
       if not entry.is_zero() { problem.columns[unknown][index] = entry }
     }
 
-    problem.columns[rows.size + index][index] = Approx.of(1.0)
+    problem.columns[variables.sum(index)][index] = Approx.of(1.0)
     problem.constants[index] = Approx.of_scaled(row.sum.constant, bits)
     problem.nudges[index] = Approx.of(1.0 + rng.float())
 
     // With equal help, a game with a regular pattern, such as a duel, takes 100 times the swaps.
     if row.gets_help {
-      problem.columns[2 * rows.size][index] = Approx.of(-1.0 - rng.float())
+      problem.columns[variables.help()][index] = Approx.of(-1.0 - rng.float())
     }
   }
 

@@ -1,5 +1,4 @@
-// Lemke's method, in exact arithmetic. Given a sum for each of some unknowns, it finds values such
-// that no unknown or sum is negative, and each unknown is 0 unless its sum is.
+// Lemke's method, in exact arithmetic. complementarity.stet describes the problem that it solves.
 //
 // It starts with every unknown at 0, and with just enough help added to some of the sums that none
 // is negative. It then swaps one variable at a time into the basis, which is the variables that
@@ -7,12 +6,10 @@
 //
 // That's slow, so it first tries a guess at the last basis, which is nearly always right.
 import big { Integer }
+import ./complementarity { Row, Variables }
 import ./guess
 import ./linear { Sum }
 import ./ratio { Ratio }
-
-// The sum's variables are the unknowns, which are numbered as the rows are.
-pub data Row { sum: Sum, gets_help: Bool } where gets_help or not sum.constant.negative
 
 // At least one of the two is 0.
 pub data Pair { unknown: Ratio, sum: Ratio }
@@ -20,8 +17,7 @@ pub data Pair { unknown: Ratio, sum: Ratio }
 // Says that `zero` is 0. No other equation has its basic variable.
 data Equation { basic: Int, zero: Sum }
 
-// With n rows, the variables are the n unknowns, then one for each sum, and then the help.
-type Tableau { equations: List<Equation> }
+type Tableau { variables: Variables, equations: List<Equation> }
 
 // The method can't solve every such problem, and returns none if it finds no way on.
 pub fn solve(rows: [Row]) -> List<Pair>? {
@@ -35,11 +31,12 @@ pub fn solve(rows: [Row]) -> List<Pair>? {
 // Finds the values that make these unknowns' sums 0, with every other unknown at 0. Returns none if
 // that doesn't settle them, or makes any unknown or sum negative.
 pub fn confirm(rows: [Row], basic: Set<Size>) -> List<Pair>? {
-  var tableau = Tableau { equations: [] }
+  variables = Variables.of(rows)
+  var tableau = Tableau { variables, equations: [] }
   for index, row in rows {
     var zero = row.sum.with_only(basic)
-    if not basic.has(index) { zero.subtract(Sum.of_variable(rows.size + index)) }
-    tableau.equations.push(Equation { basic: rows.size + index, zero })
+    if not basic.has(index) { zero.subtract(Sum.of_variable(variables.sum(index))) }
+    tableau.equations.push(Equation { basic: variables.sum(index), zero })
   }
 
   // Each of the sums that are 0 gives way to an unknown. Taking the shortest first keeps them
@@ -59,27 +56,28 @@ pub fn search(rows: [Row]) -> List<Pair>? {
   var tableau = Tableau.new(rows)
   if rows.all(row => not row.sum.constant.negative) { return tableau.pairs() }
 
-  help = 2 * rows.size
+  help = tableau.variables.help()
   var entering = help
   loop {
     leaving = tableau.pivot(try tableau.tightest(entering, is_first: entering == help), entering)
     if leaving == help { return tableau.pairs() }
 
     // Neither of a pair is in the basis now, so the other one may rise.
-    entering = (leaving + rows.size) % (2 * rows.size)
+    entering = tableau.variables.partner(leaving)
   }
 }
 
 // A basic variable's coefficient is always negative, so it rises with the rest of its equation.
 fn Tableau.new(rows: [Row]) -> Tableau {
+  variables = Variables.of(rows)
   equations = List.filled_by(rows.size, index => {
     var zero = rows[index].sum
-    zero.subtract(Sum.of_variable(rows.size + index))
-    if rows[index].gets_help { zero.add(Sum.of_variable(2 * rows.size)) }
-    Equation { basic: rows.size + index, zero }
+    zero.subtract(Sum.of_variable(variables.sum(index)))
+    if rows[index].gets_help { zero.add(Sum.of_variable(variables.help())) }
+    Equation { basic: variables.sum(index), zero }
   })
 
-  Tableau { equations }
+  Tableau { variables, equations }
 }
 
 // The equation whose basic variable falls to 0 first as `entering` rises. In the first step, it's
@@ -107,8 +105,7 @@ fn Tableau.is_tighter(self, first: Sum, second: Sum, entering: Int) -> Bool {
   if by_constant != 0 { return by_constant < 0 }
 
   // An equation has each of those amounts as many times as it subtracts that row's sum.
-  rows = @equations.size
-  sums = (first.terms.keys() + second.terms.keys()).filter(variable => rows <= variable < 2 * rows)
+  sums = (first.terms.keys() + second.terms.keys()).filter(variable => @variables.is_sum(variable))
   for sum in sums.sorted() {
     by_sum =
       first.coefficient(sum).mul(second_rate).compare(second.coefficient(sum).mul(first_rate))
@@ -131,12 +128,13 @@ fn Tableau.pivot(edit self, index: Size, entering: Int) -> Int {
 }
 
 fn Tableau.pairs(self) -> List<Pair> {
-  rows = @equations.size
-  var values = List.filled(2 * rows, Ratio.of(0))
+  var values = List.filled(@variables.count(), Ratio.of(0))
   for equation in @equations {
     values[equation.basic] =
       Ratio.new(equation.zero.constant, equation.zero.terms[equation.basic].neg())
   }
 
-  List.filled_by(rows, index => Pair { unknown: values[index], sum: values[rows + index] })
+  List.filled_by(@equations.size, row => {
+    Pair { unknown: values[row], sum: values[@variables.sum(row)] }
+  })
 }

@@ -31,13 +31,13 @@ pub fn solve(rows: [Row]) -> List<Pair>? {
 // Finds the values that make these unknowns' sums 0, with every other unknown at 0. Returns none if
 // that doesn't settle them, or makes any unknown or sum negative.
 pub fn confirm(rows: [Row], basic: Set<Size>) -> List<Pair>? {
-  variables = Variables.of(rows)
-  var tableau = Tableau { variables, equations: [] }
-  for index, row in rows {
-    var zero = row.sum.with_only(basic)
-    if not basic.has(index) { zero.subtract(Sum.of_variable(variables.sum(index))) }
-    tableau.equations.push(Equation { basic: variables.sum(index), zero })
+  var tableau = Tableau.new(rows), basis = copy basic
+  for row in 0..rows.size {
+    if not basic.has(row) { basis.add(tableau.variables.sum(row)) }
   }
+
+  // All other variables are 0, and would only make the equations longer.
+  for edit equation in tableau.equations { equation.zero.keep_only(basis) }
 
   // Each of the sums that are 0 gives way to an unknown. Taking the shortest first keeps them
   // short.

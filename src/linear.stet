@@ -17,11 +17,9 @@ pub fn Sum.coefficient(self, variable: Int) -> Integer {
   @terms.get(variable) else Integer.from_int(0)
 }
 
-// What's left if all other variables are 0.
-pub fn Sum.with_only(self, variables: Set<Size>) -> Sum {
-  var terms = @terms
-  terms.retain((variable, _) => variables.has(variable))
-  Sum { constant: @constant, terms }
+// Leaves what the sum is if all other variables are 0.
+pub fn Sum.keep_only(edit self, variables: Set<Size>) {
+  @terms.retain((variable, _) => variables.has(variable))
 }
 
 pub fn Sum.add(edit self, other: Sum) { @add_times(other, Integer.from_int(1)) }

@@ -1,6 +1,7 @@
 // Finds the best play from every position, by working back from the endings. That's only possible
 // where a player always knows which position she's at.
 import ./analysis { Analysis }
+import ./choices { Choice, Choices, Decision }
 import ./ratio { Ratio }
 import ./tree { Position, Target, Tree }
 
@@ -11,15 +12,24 @@ pub fn can_solve(analysis: Analysis) -> Bool {
   analysis.enclosures.all(enclosure => enclosure.members.size == 1)
 }
 
-// Returns the action to take at each position that has a free choice.
-pub fn best_actions(tree: Tree) -> Map<Int, Text> {
-  var actions = Map<Int, Text>(), found = Map<Int, Prospects>()
+// Returns the choice to make in each enclosure that has no habit.
+pub fn best_choices(analysis: Analysis, choices: Choices) -> Map<Int, Choice> {
+  claim every enclosure, choice in result {
+    not choice.is_dimmed
+      and choices.decisions.get(enclosure) is some(decision)
+      and decision.choices.has(choice)
+  }
+
+  tree = analysis.tree
+  var chosen = Map<Int, Choice>(), found = Map<Int, Prospects>()
   for index, position in reverse tree.positions {
-    if position.mover is :player(player) and not position.has_habit() {
+    if position.mover is :player(_) and not position.has_habit() {
+      enclosure = analysis.enclosure_of[index]
+      decision = choices.decisions[enclosure]
       branches = position.written_branches()
       after = branches.map(branch => take_prospects(edit found, tree, branch.target))
-      best = first_greatest(after.map(prospects => prospects[player]))
-      actions[index] = branches[best].action
+      best = first_best(decision, after)
+      chosen[enclosure] = decision.choices[best]
       found[index] = after[best]
     } else {
       after = position.branches.map(branch => take_prospects(edit found, tree, branch.target))
@@ -27,7 +37,7 @@ pub fn best_actions(tree: Tree) -> Map<Int, Text> {
     }
   }
 
-  actions
+  chosen
 }
 
 // Only one branch leads to each position, so its prospects needn't be kept.
@@ -41,10 +51,15 @@ fn take_prospects(edit found: Map<Int, Prospects>, tree: Tree, target: Target) -
   }
 }
 
-fn first_greatest(values: [Ratio]) -> Size {
-  var best = 0
-  for at, value in values {
-    if values[best].is_less_than(value) { best = at }
+// `after` has the prospects of each choice. A dimmed one always loses to another, so it's skipped.
+fn first_best(decision: Decision, after: [Prospects]) -> Size {
+  claim result < decision.choices.size and not decision.choices[result].is_dimmed
+
+  var best = decision.choices.find_where(choice => not choice.is_dimmed)
+    else panic("every enclosure has an action that isn't dimmed")
+  for at, choice in decision.choices {
+    if choice.is_dimmed { continue }
+    if after[best][decision.player].is_less_than(after[at][decision.player]) { best = at }
   }
 
   best

@@ -1,6 +1,5 @@
 // Finds a stable plan, by one of two methods. If no two positions look alike, it works back from
-// the endings. Otherwise it takes the weights that Lemke's method finds, and turns them into
-// shares.
+// the endings. Otherwise it has Lemke's method find weights, and turns them into shares.
 import big { Integer }
 import ./analysis { Analysis }
 import ./backward
@@ -21,38 +20,29 @@ pub fn find(analysis: Analysis, choices: Choices) -> List<Split> {
     }
   }
 
-  // Each free choice has an amount, and its share is in proportion to that.
-  amounts = if backward.can_solve(analysis) {
-    best_play(analysis, choices)
+  if backward.can_solve(analysis) {
+    best = backward.best_choices(analysis, choices)
+    List.filled_by(choices.decisions.size, index => {
+      choices.decisions[index].habit else Split.all_to(best[index].action)
+    })
   } else {
-    regrets.stable_weights(analysis, choices)
+    weights = regrets.stable_weights(analysis, choices)
+    choices.decisions.map(decision => decision.habit else split_of(decision.undimmed(), weights))
   }
-
-  choices.decisions.map(decision => decision.habit else split_of(decision.undimmed(), amounts))
 }
 
-fn best_play(analysis: Analysis, choices: Choices) -> List<Ratio> {
-  var amounts = List.filled(choices.count, Ratio.of(0))
-  for position, action in backward.best_actions(analysis.tree) {
-    for choice in choices.decisions[analysis.enclosure_of[position]].choices {
-      if choice.action == action { amounts[choice.number] = Ratio.of(1) }
-    }
-  }
-
-  amounts
-}
-
-fn split_of(open: [Choice], amounts: [Ratio]) -> Split {
+// Each choice's share is in proportion to its weight.
+fn split_of(open: [Choice], weights: [Ratio]) -> Split {
   claim every action, _ in result.parts {
     any choice in open { choice.action == action }
   }
 
-  var weights = open.map(choice => amounts[choice.number])
+  var amounts = open.map(choice => weights[choice.number])
 
   // If the player's own choices keep her from here, no split can change what anyone gets.
-  if weights.all(weight => weight.is_zero()) { weights[0] = Ratio.of(1) }
+  if amounts.all(amount => amount.is_zero()) { amounts[0] = Ratio.of(1) }
 
   var parts = Map<Text, Integer>()
-  for at, part in to_whole_numbers(weights) { parts[open[at].action] = part }
+  for at, part in to_whole_numbers(amounts) { parts[open[at].action] = part }
   Split.new(parts)
 }

@@ -16,6 +16,14 @@ pub fn Split.new(take parts: Map<Text, Integer>) -> Split {
   Split { parts, total }
 }
 
+pub fn Split.all_to(action: Text) -> Split {
+  claim every taken, _ in result.parts { taken == action }
+
+  var parts = Map<Text, Integer>()
+  parts[action] = Integer.from_int(1)
+  Split.new(parts)
+}
+
 pub fn Split.share(self, action: Str) -> Ratio {
   claim is_quotient(result, @parts.get(action)?.value() else 0, @total.value())
 

@@ -5,6 +5,7 @@ import io
 import system
 import ./analysis { Analysis }
 import ./game { Mistake }
+import ./origin { Origin }
 import ./picture
 import ./report
 import ./solution { Solution }
@@ -36,10 +37,10 @@ const output_streams: List<Text> = [
 // Nothing is saved or printed for a game that's refused, or once a check finds that it would be
 // lost.
 claim before io.save_or_print(_, _) { Analysis.new returned _ }
-claim before io.save_or_print(out, _) { would_overwrite_game(out, _, _) returned false }
+claim before io.save_or_print(out, _) { would_overwrite_game(out, _) returned false }
 
 claim before io.save_or_print(_, _) {
-  every would_overwrite_game(_, _, _) returned would { not would }
+  every would_overwrite_game(_, _) returned would { not would }
 }
 
 // Each save comes after a check that its file holds nothing but a picture.
@@ -58,15 +59,13 @@ fn run(options: Options) {
     if options.out is not none { io.save_or_print returned _ }
   }
 
-  redirected = redirected_game(options)
-  source = read_game(options, redirected) catch e {
-    fail Failure { problem: :bad_input, message: "{e}" }
-  }
+  origin = Origin.open(options.game?.path())
+  source = origin.read() catch e { fail Failure { problem: :bad_input, message: "{e}" } }
 
   out = options.out?.path()
   wants_picture = not options.solve or out is not none
-  if wants_picture { protect_game("picture", out, options, redirected) }
-  if options.solve { protect_game("report", none, options, redirected) }
+  if wants_picture { protect_game("picture", out, origin) }
+  if options.solve { protect_game("report", none, origin) }
 
   text = source.utf8()
     else fail Failure { problem: :bad_input, message: "the game isn't UTF-8 text" }
@@ -126,23 +125,8 @@ fn cant_write(what: Str, reason: io.Error) -> Failure {
   Failure { problem: :output_lost, message: "couldn't write the {what}: {reason}" }
 }
 
-// The game's file, if it comes by `< GAME`. Opening it uses up standard input.
-fn redirected_game(options: Options) -> io.File? {
-  if options.game?.path() is not none { return none }
-  io.open_stdin() catch _ { none }  // Any problem is reported when standard input is read.
-}
-
-fn read_game(options: Options, redirected: io.File?) -> List<u8> {
-  if redirected is some(file) { return file.read_all() }
-  reader = io.reader_or_stdin(options.game?.path())
-  reader.read_all()
-}
-
-fn protect_game(what: Str, out: Path?, options: Options, redirected: io.File?) {
-  would_overwrite = would_overwrite_game(out, options, redirected) catch e {
-    fail cant_write(what, e)
-  }
-
+fn protect_game(what: Str, out: Path?, origin: Origin) {
+  would_overwrite = would_overwrite_game(out, origin) catch e { fail cant_write(what, e) }
   if would_overwrite {
     var message = "the {what} would overwrite the game"
     if out is not none { message.add(", whose file isn't a picture") }
@@ -151,13 +135,10 @@ fn protect_game(what: Str, out: Path?, options: Options, redirected: io.File?) {
 }
 
 // Fails if either file can't be examined, since they might be the same.
-fn would_overwrite_game(destination: Path?, options: Options, redirected: io.File?) -> Bool {
+fn would_overwrite_game(destination: Path?, origin: Origin) -> Bool {
   out = io.stat(destination else "/dev/stdout") else return false
   if out.kind is not :file { return false }  // A terminal can be both the input and the output.
-  if redirected is some(file) { return out.is_same_file(file.stat()) }
-
-  // Standard input may still be a file, if that's partly read or is open for writing too.
-  io.stat(options.game?.path() else "/dev/stdin") is some(game) and out.is_same_file(game)
+  origin.stat() is some(game) and out.is_same_file(game)
 }
 
 fn main() -> u8 {

@@ -1,13 +1,12 @@
 // Reads a game file. README.md describes the format.
 import unicode
+import ./colons
 import ./game {
   Condition, Game, Mistake, Move, Mover, Odds, Offer, Payoff, Score, Step, Test, Turn,
 }
 import ./words { Line, as_written }
 
 const reserved_names: List<Text> = ["chance", "everyone", "nobody"]
-
-const missing_colon = `a colon is missing before "odds"`
 
 pub fn game(source: Str) -> Game {
   var game = Game { title: none, players: [], steps: [], step_of_turn: Map() }
@@ -123,13 +122,9 @@ fn read_offers(edit line: Line, game: Game) -> List<Offer> {
 fn read_witnesses(edit line: Line, game: Game, mover: Mover) -> Map<Int, Text?> {
   var listed = Map<Text, Text?>()
   loop {
-    who = line.name(`a player, "everyone" or "nobody"`)
-    if ends_like_odds(who) and not game.players.has(who) {
-      fail line.mistake("{missing_colon}, or else there's no player called \"{who}\"")
-    }
-
+    who = colons.read_witness(edit line, game.players)
     if listed.has(who) { fail line.mistake("\"{who}\" is listed twice") }
-    disguise: Text? = if line.skip("as") { read_disguise(edit line) } else { none }
+    disguise: Text? = if line.skip("as") { colons.read_disguise(edit line) } else { none }
     listed.put(who, disguise)
     if not line.skip(",") { break }
   }
@@ -158,29 +153,11 @@ fn read_witnesses(edit line: Line, game: Game, mover: Mover) -> Map<Int, Text?> 
   witnesses
 }
 
-fn read_disguise(edit line: Line) -> Text {
-  is_quoted = line.is_at_quote()
-  disguise = line.name("what the action looks like")
-  if ends_like_odds(disguise) and not is_quoted {
-    fail line.mistake("{missing_colon}, or else \"{disguise}\" needs quotes")
-  }
-
-  disguise
-}
-
-// Any number counts, even one that's wrong as odds. A word such as "infinity" doesn't.
-fn ends_like_odds(name: Str) -> Bool {
-  (start, some(last)) = name.cut_last(' ') else return false
-  is_number = last.to_float() is not none and last.bytes.any(byte => byte.is_digit())
-  is_number and (start == "odds" or start.ends_with(" odds"))
-}
-
 // : odds 1, 3
 //
 // Returns each action's odds, which are none if the line doesn't give any.
 fn read_odds(edit line: Line, action_count: Size) -> List<Odds?> {
-  if line.is_at("odds") { fail line.mistake(missing_colon) }
-  if not line.skip(":") { return List.filled(action_count, none) }
+  if not colons.skip_to_odds(edit line) { return List.filled(action_count, none) }
   line.demand("odds")
 
   var odds = List<Odds?>()
@@ -258,13 +235,7 @@ fn check_names(line: Line, test: Test, game: Game, own_step: Size) {
     else fail line.mistake("there's no earlier turn called \"{test.turn}\"")
   for action in test.actions {
     if not turn.offers.any(offer => offer.move.action == action) {
-      hint = if action.contains(" seen by ") {
-        `a colon is missing before "seen", or else `
-      } else {
-        ""
-      }
-
-      fail line.mistake("{hint}the turn \"{turn.name}\" has no action called \"{action}\"")
+      fail colons.unknown_action(line, turn.name, action)
     }
   }
 }

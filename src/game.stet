@@ -12,12 +12,7 @@ pub type Odds = Int where 1 <= it <= 1_000_000
 pub type Mover = chance | player(Size)
 
 // Play goes through the steps from first to last, and skips each one whose condition doesn't hold.
-pub data Game {
-  title: Text?,
-  players: List<Text>,
-  steps: List<Step>,
-  step_of_turn: Map<Text, Size>,  // by the turn's name
-}
+pub data Game { title: Text?, players: List<Text>, steps: List<Step> }
 
 pub type Step = turn(Turn) | payoff(Payoff)
 

@@ -8,13 +8,17 @@ import ./words { Line, as_written }
 
 const reserved_names: List<Text> = ["chance", "everyone", "nobody"]
 
+// The game as far as it's been read. `step_of_turn` finds a turn in its steps by name.
+type Draft { game: Game, step_of_turn: Map<Text, Size> }
+
 pub fn game(source: Str) -> Game {
-  var game = Game { title: none, players: [], steps: [], step_of_turn: Map() }
+  var draft = Draft { game: Game { title: none, players: [], steps: [] }, step_of_turn: Map() }
 
   // Names that look the same have to be the same, however their accents were typed.
   normalized = unicode.nfc(source)
-  for index, text in normalized.lines() { read_line(edit game, index + 1, text) }
+  for index, text in normalized.lines() { read_line(edit draft, index + 1, text) }
 
+  game = take draft.game
   if game.players.is_empty() {
     fail Mistake { line: none, message: `the game needs a line such as "players Ann, Bob"` }
   }
@@ -28,14 +32,14 @@ pub fn game(source: Str) -> Game {
   game
 }
 
-fn read_line(edit game: Game, number: Int, text: Str) {
+fn read_line(edit draft: Draft, number: Int, text: Str) {
   (first_word, rest) = unicode.split_prefix_where(text, c => not c.is_space())
   if first_word == "title" {
-    if game.title is not none {
+    if draft.game.title is not none {
       fail Mistake { line: number, message: "there's already a title" }
     }
 
-    game.title = unicode.words(rest).join(" ")
+    draft.game.title = unicode.words(rest).join(" ")
     return
   }
 
@@ -47,21 +51,21 @@ fn read_line(edit game: Game, number: Int, text: Str) {
   if line.is_done() { return }
 
   if first_word.is_empty() {
-    offers = read_offers(edit line, game)
-    some(:turn(turn)) = edit game.steps.last() else panic("read_offers has found the turn")
+    offers = read_offers(edit line, draft)
+    some(:turn(turn)) = edit draft.game.steps.last() else panic("read_offers has found the turn")
     turn.offers.append(offers)
   } else if line.skip("players") {
-    if not game.players.is_empty() { fail line.mistake("the players are already listed") }
-    game.players = read_players(edit line)
-  } else if game.players.is_empty() {
+    if not draft.game.players.is_empty() { fail line.mistake("the players are already listed") }
+    draft.game.players = read_players(edit line)
+  } else if draft.game.players.is_empty() {
     fail line.unexpected(`"title" or "players"`)
   } else if line.skip("turn") {
-    turn = read_turn(edit line, game)
-    game.step_of_turn[turn.name] = game.steps.size
-    game.steps.push(:turn(turn))
+    turn = read_turn(edit line, draft)
+    draft.step_of_turn[turn.name] = draft.game.steps.size
+    draft.game.steps.push(:turn(turn))
   } else if line.skip("score") {
-    payoff = read_payoff(edit line, game)
-    game.steps.push(:payoff(payoff))
+    payoff = read_payoff(edit line, draft)
+    draft.game.steps.push(:payoff(payoff))
   } else {
     fail line.unexpected(`"turn", "score" or an indented action`)
   }
@@ -81,31 +85,33 @@ fn read_players(edit line: Line) -> List<Text> {
 }
 
 // turn reply: Bob if opening is bet
-fn read_turn(edit line: Line, game: Game) -> Turn {
+fn read_turn(edit line: Line, draft: Draft) -> Turn {
   name = line.name("the turn's name")
-  if game.step_of_turn.get(name) is some(earlier) {
-    fail line.mistake("line {game.steps[earlier].line()} already has a turn called \"{name}\"")
+  if draft.step_of_turn.get(name) is some(earlier) {
+    fail line.mistake(
+      "line {draft.game.steps[earlier].line()} already has a turn called \"{name}\""
+    )
   }
 
   line.demand(":")
   who = line.name(`a player or "chance"`)
-  mover: Mover = if who == "chance" { :chance } else { :player(find_player(line, game, who)) }
-  condition = read_condition(edit line, game, game.steps.size)
+  mover: Mover = if who == "chance" { :chance } else { :player(find_player(line, draft.game, who)) }
+  condition = read_condition(edit line, draft, draft.game.steps.size)
   Turn { line: line.number, name, mover, condition, offers: [] }
 }
 
 // call, fold if opening is bet: seen by Ann
 // high, low: seen by Ann: odds 1, 3
-fn read_offers(edit line: Line, game: Game) -> List<Offer> {
-  some(:turn(turn)) = game.steps.last()
+fn read_offers(edit line: Line, draft: Draft) -> List<Offer> {
+  some(:turn(turn)) = draft.game.steps.last()
     else fail line.mistake("an indented line lists actions, so it has to be under a turn")
   actions = line.names("an action")
-  condition = read_condition(edit line, game, game.steps.size - 1)
+  condition = read_condition(edit line, draft, draft.game.steps.size - 1)
   if not (line.skip(":") and line.skip("seen") and line.skip("by")) {
     fail line.unexpected(`": seen by" and who sees the action`)
   }
 
-  witnesses = read_witnesses(edit line, game, turn.mover)
+  witnesses = read_witnesses(edit line, draft.game, turn.mover)
   odds = read_odds(edit line, actions.size)
   List.filled_by(actions.size, index => {
     action = actions[index]
@@ -179,7 +185,7 @@ fn read_odds(edit line: Line, action_count: Size) -> List<Odds?> {
 fn parse_odds(word: Str) -> Odds? { Odds.of(try word.parse_digits(10)) }
 
 // score 1, -1 if reply is fold
-fn read_payoff(edit line: Line, game: Game) -> Payoff {
+fn read_payoff(edit line: Line, draft: Draft) -> Payoff {
   var scores = List<Score>()
   for word in line.names("a score") {
     score = Score.read(word) else fail line.mistake(
@@ -188,19 +194,19 @@ fn read_payoff(edit line: Line, game: Game) -> Payoff {
     scores.push(score)
   }
 
-  if scores.size != game.players.size {
-    players = game.players.map(player => as_written(player)).join(", ")
+  if scores.size != draft.game.players.size {
+    players = draft.game.players.map(player => as_written(player)).join(", ")
     fail line.mistake("expected one score for each player, in the order {players}")
   }
 
-  condition = read_condition(edit line, game, game.steps.size)
+  condition = read_condition(edit line, draft, draft.game.steps.size)
   Payoff { line: line.number, scores, condition }
 }
 
 // if card is queen or king and reply is not fold or opening is check
 //
 // It can only test the turns that come before `own_step`.
-fn read_condition(edit line: Line, game: Game, own_step: Size) -> Condition {
+fn read_condition(edit line: Line, draft: Draft, own_step: Size) -> Condition {
   if not line.skip("if") { return Condition.always() }
 
   var alternatives = List<List<Test>>(), tests = List<Test>(), turn = line.name("a turn's name")
@@ -215,7 +221,7 @@ fn read_condition(edit line: Line, game: Game, own_step: Size) -> Condition {
     }
 
     test = Test { turn, actions, is_negated }
-    check_names(line, test, game, own_step)
+    check_names(line, test, draft, own_step)
     tests.push(test)
 
     if next_alternative is some(name) {
@@ -230,8 +236,8 @@ fn read_condition(edit line: Line, game: Game, own_step: Size) -> Condition {
   }
 }
 
-fn check_names(line: Line, test: Test, game: Game, own_step: Size) {
-  turn = find_turn(game, test.turn, own_step)
+fn check_names(line: Line, test: Test, draft: Draft, own_step: Size) {
+  turn = find_turn(draft, test.turn, own_step)
     else fail line.mistake("there's no earlier turn called \"{test.turn}\"")
   for action in test.actions {
     if not turn.offers.any(offer => offer.move.action == action) {
@@ -240,10 +246,10 @@ fn check_names(line: Line, test: Test, game: Game, own_step: Size) {
   }
 }
 
-fn find_turn(game: Game, name: Str, before: Size) -> read Turn? {
-  step = try game.step_of_turn.get(name)
+fn find_turn(draft: Draft, name: Str, before: Size) -> read Turn? {
+  step = try draft.step_of_turn.get(name)
   if step >= before { return none }
-  game.turn_at(step)
+  draft.game.turn_at(step)
 }
 
 fn find_player(line: Line, game: Game, name: Str) -> Size {

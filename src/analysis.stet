@@ -21,13 +21,13 @@ pub type Analysis {
 }
   claim is_unfolding(@game, @tree) and has_no_strays(@tree) and has_true_ranges(@tree)
   claim is_grouping(@enclosures, @tree.positions) and is_consistent(@tree.positions)
-  claim is_index_of(@enclosure_of, @enclosures)
+  claim locates_members(@enclosure_of, @enclosures)
   claim @verdicts.size == @enclosures.size and every index, enclosure in @enclosures {
     are_verdicts_of(@verdicts[index], @tree, enclosure)
   }
 
 // Whether the map has just the enclosures' members, each with the enclosure that it's in.
-spec fn is_index_of(enclosure_of: Map<Int, Size>, enclosures: [Enclosure]) -> Bool {
+spec fn locates_members(enclosure_of: Map<Int, Size>, enclosures: [Enclosure]) -> Bool {
   (every position, index in enclosure_of {
     index < enclosures.size and any member in enclosures[index].members { member == position }
   })

@@ -114,7 +114,7 @@ pub fn verdicts(tree: Tree, enclosure: Enclosure) -> List<Verdict> {
       }
     }
 
-    if spreads.find_where(other => always_loses(spreads[index], other)) is some(better) {
+    if spreads.find_where(other => falls_short_throughout(spreads[index], other)) is some(better) {
       verdicts.push(Verdict { action, alternative: actions[better] })
     }
   }
@@ -123,7 +123,7 @@ pub fn verdicts(tree: Tree, enclosure: Enclosure) -> List<Verdict> {
 }
 
 // Each list has a spread for each position of the enclosure.
-fn always_loses(action: [Spread], alternative: [Spread]) -> Bool {
+fn falls_short_throughout(action: [Spread], alternative: [Spread]) -> Bool {
   require action.size == alternative.size
   claim result == every member, spread in action { spread.best < alternative[member].worst }
 

@@ -7,10 +7,10 @@ import ./approx { Approx }
 pub type Column = Map<Size, Approx>
 
 // Scales a vector's entry at `row`, and then takes multiples of it from other entries.
-data Step { row: Size, scale: Approx, multiples: List<(Size, Approx)> }
+data Elimination { row: Size, scale: Approx, multiples: List<(Size, Approx)> }
 
 // Each column has a slot, which is where `times` gives its amount. `names` says which is in each.
-pub type Inverse { pub readonly names: List<Size>, steps: List<Step> }
+pub type Inverse { pub readonly names: List<Size>, eliminations: List<Elimination> }
 
 // Takes the columns by name, and returns none if they have no inverse.
 pub fn Inverse.of(take columns: Map<Size, Column>) -> Inverse? {
@@ -23,19 +23,24 @@ pub fn Inverse.of(take columns: Map<Size, Column>) -> Inverse? {
   // Taking the shortest column first keeps the most zeros. `above` has the entries that a column
   // has in the rows that are done.
   var by_size = Heap.of(columns.map((name, column) => (column.size, name)), (a, b) => a < b)
-  var down = List<Step>(), up = List<Step>(), above = Map<Size, List<(Size, Approx)>>()
+  var down = List<Elimination>()
+  var up = List<Elimination>()
+  var above = Map<Size, List<(Size, Approx)>>()
   while by_size.pop((a, b) => a < b) is some((size, name)) {
     if columns.get(name)?.size != size { continue }  // It has changed since it was queued.
     column = columns.swap_remove(name) else panic("it was just found")
     for row, _ in column { _ = names_in_row[row].swap_remove(name) }
 
-    step =
-      Step.clearing(column.map((row, entry) => (row, entry)), try pivot_row(column, names_in_row))
-    for other in names_in_row[step.row].keys() {
+    elimination = Elimination.clearing(
+      column.map((row, entry) => (row, entry)),
+      try pivot_row(column, names_in_row),
+    )
+    for other in names_in_row[elimination.row].keys() {
       edit changed = columns[other]
-      amount = (changed.swap_remove(step.row) else panic("it's in this row")).mul(step.scale)
-      above.get_or_insert(other, []).push((step.row, amount))
-      for (row, multiple) in step.multiples {
+      amount =
+        (changed.swap_remove(elimination.row) else panic("it's in this row")).mul(elimination.scale)
+      above.get_or_insert(other, []).push((elimination.row, amount))
+      for (row, multiple) in elimination.multiples {
         entry = (changed.get(row) else Approx.of(0.0)).sub(multiple.mul(amount))
         if entry.is_zero() {
           _ = changed.swap_remove(row)
@@ -49,16 +54,16 @@ pub fn Inverse.of(take columns: Map<Size, Column>) -> Inverse? {
       by_size.push((changed.size, other), (a, b) => a < b)
     }
 
-    names[step.row] = name
+    names[elimination.row] = name
     if above.swap_remove(name) is some(multiples) {
-      up.push(Step { row: step.row, scale: Approx.of(1.0), multiples })
+      up.push(Elimination { row: elimination.row, scale: Approx.of(1.0), multiples })
     }
 
-    down.push(step)
+    down.push(elimination)
   }
 
   up.reverse()
-  Inverse { names, steps: down + up }
+  Inverse { names, eliminations: down + up }
 }
 
 // A short row keeps the most zeros, but a small entry would magnify rounding errors.
@@ -69,22 +74,22 @@ fn pivot_row(column: Column, names_in_row: [Set<Size>]) -> Size? {
   rows.min_by(row => names_in_row[row].size)
 }
 
-// The step that turns these entries into a 1 at `row`, and zeros elsewhere.
-fn Step.clearing(take entries: List<(Size, Approx)>, row: Size) -> Step {
+// The elimination that turns these entries into a 1 at `row`, and zeros elsewhere.
+fn Elimination.clearing(take entries: List<(Size, Approx)>, row: Size) -> Elimination {
   at = entries.find_where(entry => entry.0 == row) else panic("the entry at this row isn't 0")
   (_, pivot) = entries.swap_remove(at)
-  Step { row, scale: pivot.reciprocal(), multiples: entries }
+  Elimination { row, scale: pivot.reciprocal(), multiples: entries }
 }
 
 // How much of each slot's column it takes to make up this one.
 pub fn Inverse.times(self, column: Column) -> List<Approx> {
   var vector = List.filled(@names.size, Approx.of(0.0))
   for row, entry in column { vector[row] = entry }
-  for step in @steps { step.apply(edit vector) }
+  for elimination in @eliminations { elimination.apply(edit vector) }
   vector
 }
 
-fn Step.apply(self, edit vector: List<Approx>) {
+fn Elimination.apply(self, edit vector: List<Approx>) {
   if vector[@row].is_zero() { return }
   amount = vector[@row].mul(@scale)
   vector[@row] = amount
@@ -98,11 +103,11 @@ pub fn Inverse.swap_in(edit self, slot: Size, name: Size, amounts: [Approx]) {
     if not amount.is_zero() { entries.push((row, amount)) }
   }
 
-  @steps.push(Step.clearing(entries, slot))
+  @eliminations.push(Elimination.clearing(entries, slot))
   @names[slot] = name
 }
 
 // Brings a result of `times` up to date with the latest `swap_in`.
 pub fn Inverse.catch_up(self, edit amounts: List<Approx>) {
-  @steps[@steps.size - 1].apply(edit amounts)
+  @eliminations[@eliminations.size - 1].apply(edit amounts)
 }

@@ -1,7 +1,7 @@
 // Gives each position, ending and column its place on the page, in pixels from the tree's corner.
 import ./analysis { Analysis }
 import ./grid { Grid }
-import ./routes { Bridge, Lane, Plan }
+import ./routes { Bridge, Lane, Routing }
 import ./tree { Target, Tree }
 import ./typography { Font }
 
@@ -28,7 +28,7 @@ pub data Column { x: Int, fan_start: Int, fan_end: Int, percent_end: Int?, label
 
 pub data Layout {
   grid: Grid,
-  plan: Plan,
+  routing: Routing,
   heights: Heights,
   columns: Map<Int, Column>,  // for each step that has positions
   width: Int,
@@ -38,13 +38,13 @@ pub data Heights { positions: List<Int>, endings: List<Int>, total: Int }
 
 pub fn Layout.new(analysis: Analysis, is_solved: Bool = false) -> Layout {
   grid = Grid.new(analysis.tree)
-  plan = Plan.new(grid, analysis.enclosures)
-  heights = Heights.new(analysis.tree, grid, plan)
+  routing = Routing.new(grid, analysis.enclosures)
+  heights = Heights.new(analysis.tree, grid, routing)
   var columns = Map<Int, Column>(), left = 0
   for step, positions in grid.columns {
     if positions.is_empty() { continue }
-    x = left + plan.lane_count(step, :left) * strip_pitch + clearance
-    fan_start = x + clearance + plan.lane_count(step, :right) * strip_pitch
+    x = left + routing.lane_count(step, :left) * strip_pitch + clearance
+    fan_start = x + clearance + routing.lane_count(step, :right) * strip_pitch
     fan_end = fan_start + fan_width(analysis.tree, heights, positions)
     var label_end =
       max(fan_end + label_width(analysis, positions), x - clearance + heading_width(analysis, step))
@@ -59,7 +59,7 @@ pub fn Layout.new(analysis: Analysis, is_solved: Bool = false) -> Layout {
     left = label_end + label_padding
   }
 
-  Layout { grid, plan, heights, columns, width: left }
+  Layout { grid, routing, heights, columns, width: left }
 }
 
 pub fn Layout.center(self, position: Size) -> Point {
@@ -83,7 +83,7 @@ pub fn Layout.bridge_extent(self, bridge: Bridge) -> Extent {
 
 // Endings are evenly spaced, apart from the room for bridges. A position is halfway between its
 // first and last branches.
-fn Heights.new(tree: Tree, grid: Grid, plan: Plan) -> Heights {
+fn Heights.new(tree: Tree, grid: Grid, routing: Routing) -> Heights {
   var heights = Heights {
     positions: List.filled(tree.positions.size, 0),
     endings: List.filled(tree.endings.size, 0),
@@ -92,7 +92,7 @@ fn Heights.new(tree: Tree, grid: Grid, plan: Plan) -> Heights {
 
   for row, ending in grid.rows {
     heights.endings[ending] = heights.total + row_height / 2
-    heights.total += row_height + plan.tracks[row] * strip_pitch
+    heights.total += row_height + routing.tracks[row] * strip_pitch
   }
 
   for index, position in reverse tree.positions {

@@ -123,7 +123,7 @@ fn heading(x: Int, name: Str, caption: Str, color: Str) -> Html {
 // Where two enclosures cross, a white edge and a different shade show one passing over the other.
 fn outlines(analysis: Analysis, layout: Layout) -> Html {
   var svg: Html = ""
-  for index, route in layout.plan.routes {
+  for index, route in layout.routing.routes {
     if route.stops.size == 1 { continue }
     player = analysis.enclosures[index].view.player
     path = outline.path(layout, route)

@@ -268,7 +268,7 @@ test "so does each outline in a tangled game, where many have to change columns"
     groups = sample.look_alikes.values().filter(group => group.size > 1)
     analysis = Analysis.new(sample.source(), effort: if seed % 3 == 0 { 30_000 } else { 0 })
     expect enclosed(read_svg(draw(analysis))) == groups.map(group => group.sorted()).sorted()
-    if Layout.new(analysis).plan.tracks.any(count => count > 1) { with_several_bridges += 1 }
+    if Layout.new(analysis).routing.tracks.any(count => count > 1) { with_several_bridges += 1 }
   }
 
   expect with_several_bridges >= 10

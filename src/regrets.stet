@@ -35,7 +35,7 @@ pub fn stable_weights(analysis: Analysis, choices: Choices) -> List<Ratio> {
 
 // Rows and unknowns are numbered as the choices are. Those that aren't needed stay at 0.
 fn rows_of(analysis: Analysis, choices: Choices) -> List<Row> {
-  weights = weights_of(choices)
+  weights = weights_as_sums(choices)
   trails = endings_with_habits(choices)
   var gains = List.filled(choices.count, Sum.zero())
   for player in 0..2 {
@@ -89,7 +89,7 @@ fn endings_with_habits(choices: Choices) -> List<Trail> {
   })
 }
 
-fn weights_of(choices: Choices) -> List<Sum> {
+fn weights_as_sums(choices: Choices) -> List<Sum> {
   var weights = List.filled(2, Sum.of_constant(Integer.from_int(1)))
   weights.grow_to(choices.count, Sum.zero())
   for decision in choices.decisions {

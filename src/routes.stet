@@ -1,4 +1,4 @@
-// Plans how each enclosure gets from one of its positions to the next, without touching any other.
+// Finds how each enclosure gets from one of its positions to the next, without touching any other.
 //
 // An enclosure passes unrelated positions in a lane, which is a strip beside their column. To
 // change columns, it takes a bridge, which is a strip between two rows.
@@ -21,30 +21,30 @@ pub data Lane { side: Side, depth: Size }
 // The rows for which a route needs a lane beside a column.
 data Span { route: Size, column: Size, first_row: Size, last_row: Size }
 
-pub data Plan {
+pub data Routing {
   routes: List<Route>,                  // for each enclosure
   tracks: List<Size>,                   // for each row, how many bridges are below it
   lane_counts: Map<(Int, Side), Size>,  // by column and side
 }
 
-pub fn Plan.new(grid: Grid, enclosures: [Enclosure]) -> Plan {
-  var plan = Plan { routes: [], tracks: List.filled(grid.rows.size, 0), lane_counts: Map() }
+pub fn Routing.new(grid: Grid, enclosures: [Enclosure]) -> Routing {
+  var routing = Routing { routes: [], tracks: List.filled(grid.rows.size, 0), lane_counts: Map() }
   for enclosure in enclosures {
     stops = grid.from_top(enclosure.members)
     var links = List<Link>()
-    for next in 1..stops.size { links.push(plan.link(grid, stops[next - 1], stops[next])) }
-    plan.routes.push(Route { stops, links, lanes: Map() })
+    for next in 1..stops.size { links.push(routing.link(grid, stops[next - 1], stops[next])) }
+    routing.routes.push(Route { stops, links, lanes: Map() })
   }
 
-  plan.assign_lanes(grid)
-  plan
+  routing.assign_lanes(grid)
+  routing
 }
 
-pub fn Plan.lane_count(self, column: Size, side: Side) -> Size {
+pub fn Routing.lane_count(self, column: Size, side: Side) -> Size {
   @lane_counts.get((column, side)) else 0
 }
 
-fn Plan.link(edit self, grid: Grid, upper: Size, lower: Size) -> Link {
+fn Routing.link(edit self, grid: Grid, upper: Size, lower: Size) -> Link {
   if grid.are_neighbors(upper, lower) { return :direct }
   if grid.cells[upper].column == grid.cells[lower].column { return :detour }
 
@@ -60,7 +60,7 @@ fn Plan.link(edit self, grid: Grid, upper: Size, lower: Size) -> Link {
 
 // Short spans get the inner lanes, so that long ones go around them. Lanes alternate between the
 // sides, so that two interleaved enclosures don't have to cross.
-fn Plan.assign_lanes(edit self, grid: Grid) {
+fn Routing.assign_lanes(edit self, grid: Grid) {
   var spans = List<Span>()
   for index, route in @routes { spans.append(spans_of(grid, index, route)) }
   spans.sort_by(span => span.last_row - span.first_row)

@@ -1,12 +1,12 @@
 import ./analysis { Analysis }
 
-fn plan(source: Str) -> Plan {
+fn routing_of(source: Str) -> Routing {
   analysis = Analysis.new(source, effort: 0)
-  Plan.new(Grid.new(analysis.tree), analysis.enclosures)
+  Routing.new(Grid.new(analysis.tree), analysis.enclosures)
 }
 
 fn bobs_routes(openings: Str) -> List<Route> {
-  routes = plan("""
+  routes = routing_of("""
     players Ann, Bob
     turn card: chance
       low, high: seen by Ann
@@ -36,7 +36,7 @@ test "interleaved enclosures take lanes on alternate sides" {
 const ambush: [u8] = embed "../examples/ambush.game"
 
 test "an enclosure changes columns where its positions' plays part" {
-  planned = plan(ambush.utf8_lossy())
-  expect planned.routes[0].links == [:bridge(Bridge { row: 3, track: 0 }), :direct]
-  expect planned.tracks == [0, 0, 0, 1, 0, 0, 0, 0]
+  routing = routing_of(ambush.utf8_lossy())
+  expect routing.routes[0].links == [:bridge(Bridge { row: 3, track: 0 }), :direct]
+  expect routing.tracks == [0, 0, 0, 1, 0, 0, 0, 0]
 }

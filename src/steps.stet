@@ -12,17 +12,17 @@ type Node { steps: List<Size>, children: Map<Test, Node>, first: Size, last: Siz
 pub type Index { root: Node }
 
 // Whether tests that pass lead from the node to this step.
-spec fn leads_to(node: Node, past: [Frozen<Move>], step: Int) -> Bool {
+spec fn finds_step(node: Node, past: [Frozen<Move>], step: Int) -> Bool {
   claim if result { node.first <= step <= node.last }
 
   (any here in node.steps { here == step })
-    or any test, child in node.children { is_passed(test, past) and leads_to(child, past, step) }
+    or any test, child in node.children { is_passed(test, past) and finds_step(child, past, step) }
 }
 
-// Whether, after any moves at all, the index leads to just the steps that apply.
+// Whether, after any moves at all, the index finds just the steps that apply.
 pub spec fn is_index_of(index: Index, game: Game) -> Bool {
   every past: [Frozen<Move>], step: Int {
-    leads_to(index.root, past, step)
+    finds_step(index.root, past, step)
       == (0 <= step < game.steps.size and applies(game.steps[step], past))
   }
 }
@@ -38,9 +38,11 @@ pub fn Index.new(game: Game) -> Index {
 
 // The first step from `first_step` on whose condition holds.
 pub fn Index.next(self, first_step: Size, past: [Frozen<Move>]) -> Size? {
-  claim if result is some(step) { step >= first_step and leads_to(@root, past, step) }
+  claim if result is some(step) { step >= first_step and finds_step(@root, past, step) }
   claim every step: Int {
-    if step >= first_step and leads_to(@root, past, step) { result is some(next) and next <= step }
+    if step >= first_step and finds_step(@root, past, step) {
+      result is some(next) and next <= step
+    }
   }
 
   found = @root.search(first_step, @root.last + 1, past)
@@ -51,14 +53,14 @@ fn Node.new(step: Size) -> Node { Node { steps: [], children: Map(), first: step
 
 fn Node.add_condition(edit self, condition: Condition, step: Size) {
   claim every past: [Frozen<Move>], other: Int {
-    leads_to(self, past, other)
-      == (leads_to(old self, past, other) or (other == step and is_met(condition, past)))
+    finds_step(self, past, other)
+      == (finds_step(old self, past, other) or (other == step and is_met(condition, past)))
   }
 
   for at, tests in condition.alternatives {
     invariant every past: [Frozen<Move>], other: Int {
-      leads_to(self, past, other)
-        == (leads_to(old self, past, other)
+      finds_step(self, past, other)
+        == (finds_step(old self, past, other)
           or (other == step
             and any done in 0..at { are_passed(condition.alternatives[done], past) }))
     }
@@ -71,8 +73,8 @@ fn Node.add_condition(edit self, condition: Condition, step: Size) {
 fn Node.add(edit self, tests: [Test], step: Size) {
   claim @first == min(old @first, step) and @last == max(old @last, step)
   claim every past: [Frozen<Move>], other: Int {
-    leads_to(self, past, other)
-      == (leads_to(old self, past, other) or (other == step and are_passed(tests, past)))
+    finds_step(self, past, other)
+      == (finds_step(old self, past, other) or (other == step and are_passed(tests, past)))
   }
 
   @first = min(@first, step)
@@ -86,8 +88,8 @@ fn Node.add(edit self, tests: [Test], step: Size) {
 
 // The first step from `start` up to `end` that applies, or else `end`.
 fn Node.search(self, start: Size, end: Size, past: [Frozen<Move>]) -> Size {
-  claim result == end or (start <= result < end and leads_to(self, past, result))
-  claim every step in start..result { not leads_to(self, past, step) }
+  claim result == end or (start <= result < end and finds_step(self, past, result))
+  claim every step in start..result { not finds_step(self, past, step) }
 
   var best = end
   for step in @steps {

@@ -1,6 +1,7 @@
 import big { Integer }
 import random
 import ./habits
+import ./helpers { analyze, path_to }
 import ./model
 import ./stakes { Shares, Stakes }
 
@@ -24,11 +25,11 @@ test "so are those of a plan with habits" (seed: Int) {
 }
 
 fn expect_as_modeled(sample: model.Sample, seed: Int) {
-  analysis = Analysis.new(sample.source(), effort: 30_000)
+  analysis = analyze(sample.source())
   choices = Choices.new(analysis, habits.find(analysis))
   plan = random_plan(choices, seed)
   knowledge = analysis.enclosures.map(enclosure => {
-    path = analysis.tree.positions[enclosure.members[0]].past.map(move => move.action)
+    path = path_to(analysis.tree.positions[enclosure.members[0]])
     sample.knowledge(path) else panic("a player chooses here")
   })
 

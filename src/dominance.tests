@@ -1,4 +1,5 @@
 import ./enclosures
+import ./helpers { path_to }
 import ./model
 import ./parse
 import ./tree { unfold }
@@ -43,7 +44,7 @@ test "the dimmed actions are the model's" (seed: Int) {
   tree = unfold(game)
   for enclosure in enclosures.find(game, tree.positions) {
     found = verdicts(tree, enclosure)
-    path = tree.positions[enclosure.members[0]].past.map(move => move.action)
+    path = path_to(tree.positions[enclosure.members[0]])
     for action in sample.actions_at(path) {
       expect found.any(verdict => verdict.action == action) == sample.is_dimmed(path, action)
     }

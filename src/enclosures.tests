@@ -1,3 +1,4 @@
+import ./helpers { path_to }
 import ./model
 import ./parse
 import ./tree { unfold }
@@ -6,9 +7,8 @@ import ./tree { unfold }
 fn paths(source: Str) -> List<List<List<Text>>> {
   game = parse.game(source)
   positions = unfold(game).positions
-  find(game, positions).map(enclosure => {
-    enclosure.members.map(member => positions[member].past.map(move => move.action))
-  })
+  find(game, positions)
+    .map(enclosure => { enclosure.members.map(member => path_to(positions[member])) })
 }
 
 // Lists the enclosures that have several members, as in "low bet | high bet".

@@ -1,3 +1,4 @@
+import ./helpers { analyze, path_to }
 import ./model
 import ./ratio { Ratio }
 
@@ -64,7 +65,7 @@ test "nor can whether there's a habit, in one turn or across two" {
 
 test "the enclosures' habits and the refusals are the model's" (seed: Int) {
   sample = model.drawable(seed).with_habits(seed)
-  analysis = Analysis.new(sample.source(), effort: 30_000)
+  analysis = analyze(sample.source())
   if not sample.habits_agree() {
     expect find(analysis) fails Mistake { .. }
     return
@@ -72,7 +73,7 @@ test "the enclosures' habits and the refusals are the model's" (seed: Int) {
 
   habits = find(analysis)
   for position, enclosure in analysis.enclosure_of {
-    path = analysis.tree.positions[position].past.map(move => move.action)
+    path = path_to(analysis.tree.positions[position])
     for action in sample.actions_at(path) {
       expect habits[enclosure]?.share(action)
         == sample.habit_at(path).get(action).map(((odds, total)) => Ratio.of(odds, total))

@@ -1,7 +1,8 @@
+import ./helpers { analyze }
 import ./model
 
 test "branches run to the right, and nothing in a column overlaps" (seed: Int) {
-  analysis = Analysis.new(model.drawable(seed).source(), effort: 30_000)
+  analysis = analyze(model.drawable(seed).source())
   layout = Layout.new(analysis)
   expect layout.heights.endings.size == Set.of(layout.heights.endings).size
   for positions in layout.grid.columns {

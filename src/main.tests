@@ -1,6 +1,7 @@
 // These tests run the real main on a simulated machine.
 import server/scenarios { CommandResult, read_file, read_file_bytes, run_command, write_file }
 import ./drawing { read_svg }
+import ./helpers { analyze }
 
 const bluff: [u8] = embed "../examples/bluff.game"
 const kuhn: [u8] = embed "../examples/kuhn.game"
@@ -422,6 +423,6 @@ test "a damaged game is drawn or refused, and never panics" (position: u16, new_
   var source = copy kuhn
   index = Int(position) % source.size
   if new_byte is some(byte) { source[index] = byte } else { source.truncate(index) }
-  analysis = Analysis.new(source.utf8_lossy(), effort: 30_000) catch _ { return }
+  analysis = analyze(source.utf8_lossy()) catch _ { return }
   expect picture.draw(analysis).ends_with("</svg>\n")
 }

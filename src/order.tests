@@ -1,4 +1,5 @@
 import ./analysis { Analysis }
+import ./helpers { path_to }
 import ./model
 
 const kuhn: [u8] = embed "../examples/kuhn.game"
@@ -98,7 +99,7 @@ test "with no effort, every branch stays where it was written" (seed: Int) {
   sample = model.drawable(seed)
   for position in Analysis.new(sample.source(), 0).tree.positions {
     expect position.branches.map(branch => branch.action)
-      == sample.actions_at(position.past.map(move => move.action)).keys()
+      == sample.actions_at(path_to(position)).keys()
   }
 }
 

@@ -1,15 +1,15 @@
 import ./drawing {
   Drawing, Spot, Tag, crosses_itself, distance_to_edge, is_inside, read_svg, run_together,
 }
+import ./helpers { analyze, path_to, short_effort }
 import ./model
 
 fn solved(source: Str) -> Drawing {
-  analysis = Analysis.new(source, effort: 30_000)
+  analysis = analyze(source)
   read_svg(draw(analysis, Solution.new(analysis)))
 }
 
-// A short search is enough to shuffle the branches.
-fn drawn(source: Str) -> Drawing { read_svg(draw(Analysis.new(source, effort: 30_000))) }
+fn drawn(source: Str) -> Drawing { read_svg(draw(analyze(source))) }
 
 test "the picture has each of the model's plays once, with its scores and dimming" (seed: Int) {
   sample = model.drawable(seed)
@@ -86,12 +86,12 @@ test "a habit shows percentages, even where it's dimmed, and a free choice in it
 
 test "a solved picture has the plan's share or chance's probability on every branch" (seed: Int) {
   sample = model.duel(seed, max_turns: 5)
-  analysis = Analysis.new(sample.source(), effort: 30_000)
+  analysis = analyze(sample.source())
   solution = Solution.new(analysis)
   picture = read_svg(draw(analysis, solution))
   for index, position in analysis.tree.positions {
     for branch in position.branches {
-      path = position.past.map(move => move.action) + [branch.action]
+      path = path_to(position) + [branch.action]
       (odds, total) = sample.odds_of(path)
       share = match analysis.enclosure_of.get(index) {
         some(enclosure) => solution.plan[enclosure].share(branch.action)
@@ -266,7 +266,7 @@ test "so does each outline in a tangled game, where many have to change columns"
   for seed in 0..150 {
     sample = model.sample(seed, :tangled, max_turns: 7)
     groups = sample.look_alikes.values().filter(group => group.size > 1)
-    analysis = Analysis.new(sample.source(), effort: if seed % 3 == 0 { 30_000 } else { 0 })
+    analysis = Analysis.new(sample.source(), effort: if seed % 3 == 0 { short_effort } else { 0 })
     expect enclosed(read_svg(draw(analysis))) == groups.map(group => group.sorted()).sorted()
     if Layout.new(analysis).routing.tracks.any(count => count > 1) { with_several_bridges += 1 }
   }

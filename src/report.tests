@@ -1,9 +1,10 @@
 import ./drawing { read_svg }
+import ./helpers { analyze }
 import ./model
 import ./picture
 
 fn report_on(source: Str) -> Text {
-  analysis = Analysis.new(source, effort: 30_000)
+  analysis = analyze(source)
   write(analysis, Solution.new(analysis))
 }
 
@@ -186,7 +187,7 @@ test "just the headings where there's a habit say so" (seed: Int) {
 }
 
 fn expect_headings_and_actions(sample: model.Sample) {
-  analysis = Analysis.new(sample.source(), effort: 30_000)
+  analysis = analyze(sample.source())
   drawing = read_svg(picture.draw(analysis))
   var entries = List<(Int, List<Text>)>()
   for _, group in sample.look_alikes {

@@ -1,3 +1,4 @@
+import ./helpers { analyze, path_to }
 import ./model { Sample }
 import ./ratio { Ratio }
 import ./stakes { Shares, Stakes }
@@ -9,11 +10,11 @@ fn solve(source: Str) -> Solution { Solution.new(Analysis.new(source, effort: 0)
 // Expects each position's shares to add up to 1, to match its look-alikes', and to follow the
 // model's habit, or else leave out the actions that the model dims.
 fn checked_shares(sample: Sample) -> Shares {
-  analysis = Analysis.new(sample.source(), effort: 30_000)
+  analysis = analyze(sample.source())
   solution = Solution.new(analysis)
   var shares: Shares = Map()
   for position, enclosure in analysis.enclosure_of {
-    path = analysis.tree.positions[position].past.map(move => move.action)
+    path = path_to(analysis.tree.positions[position])
     known = sample.knowledge(path) else panic("a player chooses here")
     var total = Ratio.of(0)
     for action in sample.actions_at(path) {

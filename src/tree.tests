@@ -1,4 +1,5 @@
 import random
+import ./helpers { path_to }
 import ./model
 import ./parse
 
@@ -128,7 +129,7 @@ test "a careless game is refused exactly when the model finds a flaw, and for th
 test "the odds and the habits are the model's" (seed: Int) {
   sample = model.drawable(seed).with_odds(seed).with_habits(seed)
   for position in unfold(parse.game(sample.source())).positions {
-    path = position.past.map(move => move.action)
+    path = path_to(position)
     expect position.has_habit() == sample.has_habit_at(path)
     for branch in position.branches {
       expect sample.odds_of(path + [branch.action]) == (branch.odds_or_one(), position.total_odds())

@@ -1,7 +1,7 @@
 // These tests run the real main on a simulated machine.
 import server/scenarios { CommandResult, read_file, read_file_bytes, run_command, write_file }
 import ./drawing { read_svg }
-import ./helpers { analyze }
+import ./helpers { analyze, rare_bluff }
 
 const bluff: [u8] = embed "../examples/bluff.game"
 const kuhn: [u8] = embed "../examples/kuhn.game"
@@ -171,24 +171,10 @@ test "whatever fails, the picture is the old one or the whole new one" with scen
   })
 }
 
-const rare_bluff = """
-  players Ann, Bob
-  turn card: chance
-    high, low: seen by Ann: odds 1, 3
-  turn opening: Ann
-    bet, fold: seen by Bob
-  score -1, 1 if opening is fold
-  turn reply: Bob
-    call, fold: seen by Ann
-  score 1, -1 if reply is fold
-  score 2, -2 if card is high
-  score -2, 2
-  """
-
 test "--solve prints the same report whether or not it saves a picture" with scenarios {
   with_tool(() => {
-    write_file("rare.game", rare_bluff)
-    printed = run_command("--solve", input: rare_bluff)
+    write_file("rare.game", rare_bluff())
+    printed = run_command("--solve", input: rare_bluff())
     expect printed.exit_code == 0 and printed.stderr == ""
     expect printed.stdout.starts_with("Ann expects -0.333\nBob expects 0.333\n1. Ann has seen high")
     expect printed.stdout.ends_with("  fold: 33.3%, worth -1.000\n")
@@ -201,13 +187,9 @@ test "--solve prints the same report whether or not it saves a picture" with sce
   })
 }
 
-fn with_reply_odds(odds: Str) -> Text {
-  rare_bluff.replace("call, fold: seen by Ann", "call, fold: seen by Ann: odds {odds}")
-}
-
 test "--solve reports a habit, and saves it in the picture with its answer" with scenarios {
   with_tool(() => {
-    write_file("timid.game", with_reply_odds("1, 2"))
+    write_file("timid.game", rare_bluff(reply: ["call, fold: seen by Ann: odds 1, 2"]))
     result = run_command("timid.game --solve -o timid.svg")
     expect result.exit_code == 0 and result.stderr == ""
     expect result.stdout.starts_with("Ann expects 0.333\nBob expects -0.333\n")
@@ -221,12 +203,13 @@ test "--solve reports a habit, and saves it in the picture with its answer" with
 
 test "wrong odds are a mistake at their line" with scenarios {
   with_tool(() => {
-    expect run_command("", input: rare_bluff.replace("odds 1, 3", "odds 1, 3, 2"))
+    expect run_command("", input: rare_bluff().replace("odds 1, 3", "odds 1, 3, 2"))
       == refusal(1, "line 3: expected odds for 2 actions, but found 3")
-    expect run_command("--solve", input: rare_bluff.replace("odds 1, 3", "odds 0, 3"))
+    expect run_command("--solve", input: rare_bluff().replace("odds 1, 3", "odds 0, 3"))
       == refusal(1, `line 3: odds are whole numbers from 1 to 1,000,000, and "0" isn't one`)
-    expect run_command("--solve", input: with_reply_odds("1, 2, 3"))
-      == refusal(1, "line 8: expected odds for 2 actions, but found 3")
+    expect run_command("--solve", input: rare_bluff(reply: [
+      "call, fold: seen by Ann: odds 1, 2, 3",
+    ])) == refusal(1, "line 8: expected odds for 2 actions, but found 3")
   })
 }
 
@@ -250,10 +233,10 @@ test "--solve refuses three players, and leaves the last picture alone" with sce
 test "a habit that depends on a hidden card is drawn, but --solve refuses it" with scenarios {
   with_tool(() => {
     write_file("out.svg", old_picture)
-    peeking = rare_bluff.replace(
-      "call, fold: seen by Ann",
-      "call, fold if card is high: seen by Ann\n  call, fold if card is low: seen by Ann: odds 3, 1",
-    )
+    peeking = rare_bluff(reply: [
+      "call, fold if card is high: seen by Ann",
+      "call, fold if card is low: seen by Ann: odds 3, 1",
+    ])
     expect run_command(each("--solve", "--solve -o out.svg"), input: peeking) == refusal(
       1,
       "line 7: Bob can't tell two positions apart, so no plan can have "
@@ -270,8 +253,8 @@ test "a habit that depends on a hidden card is drawn, but --solve refuses it" wi
 
 test "--solve still warns of a line that no play reaches" with scenarios {
   with_tool(() => {
-    expect run_command("--solve", input: rare_bluff + "\nscore 9, 9") == CommandResult {
-      stdout: run_command("--solve", input: rare_bluff).stdout,
+    expect run_command("--solve", input: rare_bluff() + "\nscore 9, 9") == CommandResult {
+      stdout: run_command("--solve", input: rare_bluff()).stdout,
       stderr: "game-tree: warning: no play reaches line 12\n",
     }
   })

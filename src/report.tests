@@ -1,5 +1,5 @@
 import ./drawing { read_svg }
-import ./helpers { analyze }
+import ./helpers { analyze, rare_bluff }
 import ./model
 import ./picture
 
@@ -9,20 +9,7 @@ fn report_on(source: Str) -> Text {
 }
 
 test "with a rare high card, Ann bluffs one time in nine" {
-  source = """
-    players Ann, Bob
-    turn card: chance
-      high, low: seen by Ann: odds 1, 3
-    turn opening: Ann
-      bet, fold: seen by Bob
-    score -1, 1 if opening is fold
-    turn reply: Bob
-      call, fold: seen by Ann
-    score 1, -1 if reply is fold
-    score 2, -2 if card is high
-    score -2, 2
-
-    """
+  source = rare_bluff()
   expect report_on(source) == """
     Ann expects -0.333
     Bob expects 0.333
@@ -251,20 +238,7 @@ test "a name can't send codes to the terminal" {
 }
 
 test "if Bob only calls one time in three, Ann always bets" {
-  source = """
-    players Ann, Bob
-    turn card: chance
-      high, low: seen by Ann: odds 1, 3
-    turn opening: Ann
-      bet, fold: seen by Bob
-    score -1, 1 if opening is fold
-    turn reply: Bob
-      call, fold: seen by Ann: odds 1, 2
-    score 1, -1 if reply is fold
-    score 2, -2 if card is high
-    score -2, 2
-
-    """
+  source = rare_bluff(reply: ["call, fold: seen by Ann: odds 1, 2"])
   expect report_on(source) == """
     Ann expects 0.333
     Bob expects -0.333
@@ -282,21 +256,10 @@ test "if Bob only calls one time in three, Ann always bets" {
 }
 
 test "Ann can bluff by habit, and still choose freely with a good card" {
-  source = """
-    players Ann, Bob
-    turn card: chance
-      high, low: seen by Ann: odds 1, 3
-    turn opening: Ann
-      bet, fold if card is high: seen by Bob
-      bet, fold if card is low: seen by Bob: odds 1, 19
-    score -1, 1 if opening is fold
-    turn reply: Bob
-      call, fold: seen by Ann
-    score 1, -1 if reply is fold
-    score 2, -2 if card is high
-    score -2, 2
-
-    """
+  source = rare_bluff(opening: [
+    "bet, fold if card is high: seen by Bob",
+    "bet, fold if card is low: seen by Bob: odds 1, 19",
+  ])
   expect report_on(source) == """
     Ann expects -0.425
     Bob expects 0.425
@@ -314,21 +277,9 @@ test "Ann can bluff by habit, and still choose freely with a good card" {
 }
 
 test "both players can have habits everywhere, even of taking a dimmed action" {
-  source = """
-    players Ann, Bob
-    turn card: chance
-      high, low: seen by Ann: odds 1, 3
-    turn opening: Ann
-      bet: seen by Bob: odds 3
-      fold: seen by Bob
-    score -1, 1 if opening is fold
-    turn reply: Bob
-      call, fold: seen by Ann: odds 1, 1
-    score 1, -1 if reply is fold
-    score 2, -2 if card is high
-    score -2, 2
-
-    """
+  source = rare_bluff(opening: ["bet: seen by Bob: odds 3", "fold: seen by Bob"], reply: [
+    "call, fold: seen by Ann: odds 1, 1",
+  ])
   expect report_on(source) == """
     Ann expects -0.250
     Bob expects 0.250

@@ -20,7 +20,7 @@ test "any plan's expected scores, best replies and worths are the model's" (seed
   expect_as_modeled(model.duel(seed, max_turns: 4), seed)
 }
 
-test "so are those of a plan with habits" (seed: Int) {
+test "with habits, any plan's scores, best replies and worths are the model's" (seed: Int) {
   expect_as_modeled(model.duel(seed, max_turns: 4).with_solvable_habits(seed), seed)
 }
 

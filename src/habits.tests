@@ -40,7 +40,7 @@ test "a habit can't depend on what its player doesn't see" {
   ) fails Mistake { line: 4, .. }
 }
 
-test "nor can whether there's a habit, in one turn or across two" {
+test "look-alikes can't mix a habit with a free choice, in one turn or across two" {
   expect habit_of("{when_high}\n{when_low}: odds 1, 1") fails Mistake {
     line: 4,
     message: "{refusal} a free choice when card is high, "

@@ -106,7 +106,7 @@ test "a line of chance's actions may end with odds" {
   expect odds_of("  a: seen by everyone as a card:odds 7 # A comment") == [7]
 }
 
-test "so may a line of a player's" {
+test "a line of a player's actions may end with odds" {
   expect first_bid("  up: seen by Bob: odds 3").move.odds == 3
   expect first_bid("  up: seen by Bob").move.odds is none
 }

@@ -253,14 +253,14 @@ test "each outline surrounds exactly one of the model's groups of look-alikes" (
 }
 
 // Without the search, enclosures have far more positions to get past.
-test "so does each outline when the branches stay as they were written" (seed: Int) {
+test "in the written order, each outline surrounds exactly one group of look-alikes" (seed: Int) {
   sample = model.drawable(seed)
   groups = sample.look_alikes.values().filter(group => group.size > 1)
   picture = read_svg(draw(Analysis.new(sample.source(), effort: 0)))
   expect enclosed(picture) == groups.map(group => group.sorted()).sorted()
 }
 
-test "so does each outline in a tangled game, where many have to change columns" {
+test "each outline surrounds exactly one group, even in a game where many change columns" {
   set_time_limit(120s)
   var with_several_bridges = 0
   for seed in 0..150 {
@@ -408,15 +408,15 @@ test "all the words and markers are on the page, and none overlap" (seed: Int) {
   expect_legible(drawn(model.drawable(seed).source()))
 }
 
-test "nor do any with odds" (seed: Int) {
+test "with odds, all the words and markers are on the page, and none overlap" (seed: Int) {
   expect_legible(drawn(model.drawable(seed).with_odds(seed).source()))
 }
 
-test "nor do any with habits" (seed: Int) {
+test "with habits, all the words and markers are on the page, and none overlap" (seed: Int) {
   expect_legible(drawn(model.drawable(seed).with_habits(seed).source()))
 }
 
-test "nor do any with a plan" (seed: Int) {
+test "with a plan, all the words and markers are on the page, and none overlap" (seed: Int) {
   expect_legible(solved(model.duel(seed, max_turns: 5).source()))
 }
 

@@ -122,7 +122,7 @@ test "with nothing hidden, the plan is the best play from every position" (seed:
   }
 }
 
-test "so it is with hidden moves, if no two positions look alike" {
+test "with hidden moves but no look-alikes, the plan is the best play from every position" {
   set_time_limit(120s)
   samples = List
     .filled_by(300, seed => model.duel(seed, max_turns: 3))

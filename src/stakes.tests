@@ -1,5 +1,6 @@
-// A slow model of what a plan is worth, which is written from the ticket. It finds a player's best
-// by trying every way that she could play. Of the program, it only uses fractions.
+// A slow model of what a plan is worth. It's written from the meanings of "stable" and "worth"
+// that README.md gives under "Solving a game". It finds a player's best by trying every way that
+// she could play. Of the program, it only uses fractions.
 import ./model { Sample }
 import ./ratio { Ratio }
 

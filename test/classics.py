@@ -1,13 +1,10 @@
 #!/usr/bin/env python3
 # Solves well-known games, each of which has to take under ten seconds.
 import itertools
-import os
 import random
-import resource
-import subprocess
-import sys
 
-PLAYERS = ["Ann", "Bob"]
+from harness import expect, finish, run
+from open_turns import PLAYERS, rows, scores, turns
 
 
 def zero_sum(won):
@@ -63,34 +60,13 @@ def duel(n, score=zero_sum):
 
 
 def open_turns(n, score=zero_sum):
-    lines = [f"turn t{i}: {PLAYERS[i % 2]}\n  a, b: seen by everyone" for i in range(n)]
-    for k, play in enumerate(itertools.product("ab", repeat=n)):
-        tests = " and ".join(f"t{i} is {action}" for i, action in enumerate(play))
-        lines.append(f"{score(k * k % 19 - 9)} if {tests}")
-    return "\n".join(lines)
-
-
-# This counts the program's own time, since the other scripts are running too.
-def limit_time():
-    resource.setrlimit(resource.RLIMIT_CPU, (10, 10))
-
-
-failures = []
+    return "\n".join(turns(n) + scores(rows(n), score))
 
 
 # The program checks that its plan is exactly stable, and fails if it isn't.
 def solve(name, game, ann_expects=""):
-    run = subprocess.run(
-        [os.environ["PROGRAM"], "--solve"],
-        input="players Ann, Bob\n" + game,
-        text=True,
-        capture_output=True,
-        preexec_fn=limit_time,
-    )
-    if run.returncode != 0:
-        failures.append(f"{name}: too slow, or refused: {run.returncode} {run.stderr[:200]}")
-    elif not run.stdout.startswith(f"Ann expects {ann_expects}"):
-        failures.append(f"{name}: {run.stdout.splitlines()[0]}")
+    first_line = run(name, "players Ann, Bob\n" + game, "--solve").partition("\n")[0]
+    expect(name, first_line.startswith(f"Ann expects {ann_expects}"), first_line)
 
 
 solve("Leduc poker, three ranks", leduc(3), "-0.086")
@@ -115,4 +91,4 @@ for line, odds in [("4: seen by Ann", "1, 1000000, 7, 999983, 500"), ("by everyo
 solve("a longer duel", duel(100), "0.000")
 solve("sixteen open turns", open_turns(16))
 
-sys.exit("\n".join(failures) or 0)
+finish()

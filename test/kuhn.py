@@ -1,10 +1,10 @@
 #!/usr/bin/env python3
 # Solves Kuhn poker with 13 cards, which has 780 endings and has to take under ten seconds.
 import itertools
-import os
+import pathlib
 import random
-import subprocess
-import sys
+
+from harness import expect, finish, run
 
 BETTING = """\
 turn opening: Ann
@@ -37,23 +37,21 @@ def kuhn(odds, scores, betting=BETTING):
     return game
 
 
-def solve(game):
-    command = [os.environ["PROGRAM"], "--solve", "-o", "kuhn.svg"]
-    report, again = [
-        subprocess.check_output(command, input=game, text=True, timeout=10) for _ in range(2)
-    ]
-    if report != again:
-        sys.exit("one game gave two plans")
-    with open("kuhn.svg", encoding="utf-8") as file:
-        if file.read().count('class="percentage"') != 156 * 9:
-            sys.exit("not every branch has a percentage")
+# Returns the report's lines.
+def solve(name, game):
+    picture = pathlib.Path("kuhn.svg")
+    picture.write_text("")
+    report, again = [run(name, game, "--solve", "-o", picture, by_the_clock=True) for _ in range(2)]
+    expect(name, report == again, "one game gave two plans")
+    percentages = picture.read_text("utf-8").count('class="percentage"')
+    expect(name, percentages == 156 * 9, "not every branch has a percentage")
     return report.splitlines()
 
 
 # Ann expects -5/78. The report has 52 enclosures, each with two actions.
-plain = solve(kuhn(lambda: 1, lambda won: f"{won}, {-won}"))
-if plain[:2] != ["Ann expects -0.064", "Bob expects 0.064"] or len(plain) != 2 + 52 * 3:
-    sys.exit(f"the report is wrong: {plain}")
+plain = solve("plain", kuhn(lambda: 1, lambda won: f"{won}, {-won}"))
+expect("plain", plain[:2] == ["Ann expects -0.064", "Bob expects 0.064"], plain)
+expect("plain", len(plain) == 2 + 52 * 3, plain)
 
 # The fractions are longest with large odds, and with large scores that don't cancel out.
 rng = random.Random(1)
@@ -63,9 +61,13 @@ def large(won):
     return f"{won * 4 * 10**12 + rng.randrange(10**12)}.{rng.randrange(10**6):06}"
 
 
-uneven = solve(kuhn(lambda: rng.randint(1, 10**6), lambda won: f"{large(won)}, {large(-won)}"))
-if uneven[2] != "Other plans may be stable too" or len(uneven) != 3 + 52 * 3:
-    sys.exit(f"the report is wrong: {uneven}")
+def uneven_kuhn(betting=BETTING):
+    return kuhn(lambda: rng.randint(1, 10**6), lambda won: f"{large(won)}, {large(-won)}", betting)
+
+
+uneven = solve("uneven", uneven_kuhn())
+expect("uneven", uneven[2:3] == ["Other plans may be stable too"], uneven)
+expect("uneven", len(uneven) == 3 + 52 * 3, uneven)
 
 
 # Each player has habits with every other card. No two have the same odds, so few factors cancel.
@@ -81,8 +83,8 @@ def with_habits(turn, actions):
 
 rules = BETTING.splitlines()
 betting = "".join(map(with_habits, rules[::2], rules[1::2]))
-habitual = solve(
-    kuhn(lambda: rng.randint(1, 10**6), lambda won: f"{large(won)}, {large(-won)}", betting)
-)
-if sum("(habit)" in line for line in habitual) != 4 * 6 or len(habitual) != 3 + 52 * 3:
-    sys.exit(f"the report is wrong: {habitual}")
+habitual = solve("with habits", uneven_kuhn(betting))
+expect("with habits", sum("(habit)" in line for line in habitual) == 4 * 6, habitual)
+expect("with habits", len(habitual) == 3 + 52 * 3, habitual)
+
+finish()

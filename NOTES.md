@@ -17,8 +17,9 @@
    enclosure. Before rounding, and even where play never goes, they add up to 100%, follow every
    habit exactly, and give a dimmed action none of a free choice. A player has a habit at just the
    positions where an available action has odds written. If a position that looks the same has other
-   shares or a free choice, even of one action, `--solve` tells me, and writes nothing. Without
-   `--solve`, the game is drawn as written.
+   shares or a free choice, even of one action, `--solve` tells me, and writes nothing. Only the
+   shares have to match, so `odds 1, 2` and `odds 2, 4` do. Without `--solve`, the game is drawn as
+   written.
 10. One game always gives the same picture and the same plan. Where several plans are stable, only a
     new version may pick another.
 11. My files are safe. `-o` never replaces a file that holds anything but a picture, and a refused
@@ -27,7 +28,8 @@
     check, nothing is written. The command can't protect a game that the shell has already emptied,
     as `> GAME` does, or a piped game from a redirect, as in `cat GAME | … >> GAME`.
 12. Where no two positions share an enclosure, a plan is the best play from every position, reached
-    or not. Each free choice goes wholly to its chooser's best action, or the first written of equals.
+    or not. Each free choice goes wholly to its chooser's best action, or the first written of
+    equals.
 
 ## Other rules
 - A position that looks like no other is an enclosure by itself. It has a number, and its actions
@@ -48,9 +50,7 @@
   gives all of it to the first action that isn't dimmed.
 - An expected score in the picture has its sign written as the scores above it do.
 - The report shows a control character or a direction mark in a name as U+FFFD.
-- A game is refused if a play has no score, a turn offers no action or the same one twice, or it
-  ends before any turn. A turn or a score that no play reaches only gets a warning.
-- `-o` looks at what its file holds just before saving, so a mistake in the game is reported first. A
-  file that isn't empty and can't be read is left alone, with exit code 3.
+- `-o` looks at what its file holds just before saving, so a mistake in the game is reported first.
+  A file that isn't empty and can't be read is left alone, with exit code 3.
 - A saved picture stays if the report is then lost. So `--solve -o FILE > FILE` leaves just the
   picture, and `--solve -o /dev/stdout` prints both.
